@@ -1,0 +1,56 @@
+const students = """
+  household,name,school
+  H1,Mia,Elm
+  H2,Mia,Elm
+  H1,Leo,Oak
+  H1,Mia,Elm
+  """
+
+const header = "guardian,household,name,phone,email\n"
+
+fn refusal(student_rows: Str, guardian_rows: Str) -> Text {
+  _ = read_roster(student_rows, guardian_rows) catch problem { return "{problem}" }
+  "accepted"
+}
+
+test "siblings share a home, and a child may have two" {
+  roster = read_roster(students, header)
+  expect roster.homes.keys() == ["H1", "H2"]
+  expect roster.homes["H1"].children.map(child => child.name) == ["Mia", "Leo"]
+  expect roster.homes["H2"].children.map(child => child.name) == ["Mia"]
+  expect roster.has_school("ELM") and not roster.has_school("Ash")
+}
+
+test "an address is found however it's spelled, in each home that lists it" {
+  roster = read_roster(
+    students,
+    header + """
+      G1,H1,Ana,(312) 555-0101; 312-555-0102,Ana@Example.org
+      G1,H1,Ana,312-555-0103,
+      G2,H1,Sam,312.555.0101,
+      G3,H2,Ben,1 312 555 0102;n/a,
+      """,
+  )
+  expect roster.homes_at("+13125550101") == ["H1"]
+  expect roster.homes_at("3125550102") == ["H1", "H2"]
+  expect roster.homes_at("3125550103") == ["H1"]
+  expect roster.homes_at("ana@example.ORG") == ["H1"]
+  expect roster.homes_at(each("3125550199", "n/a", "")) == []
+}
+
+test "a spreadsheet's export is read as it comes" {
+  exported = "\u{feff}School, Name ,Grade,HOUSEHOLD\r\nElm,\"Ortiz, Mia\",3, H1 \r\n,,,\r\n"
+  expect read_roster(exported, header).homes["H1"].children
+    == [Child { name: "Ortiz, Mia", school: "Elm" }]
+}
+
+test "a bad roster is refused, with the place" {
+  expect refusal(students, header + "G1,H1,Ana,,\nG1,H2,Ana,,")
+    == "guardians.csv, line 3: guardian G1 is already in household H1"
+  expect refusal(students, "") == "guardians.csv, line 1: there's no column called guardian"
+  expect refusal("household,name,school\n", header) == "students.csv, line 1: there are no students"
+  expect refusal("household,name,school\n ,Mia,Elm", header)
+    == "students.csv, line 2: household: can't be blank"
+  expect refusal("household,name,school\nH1,\"Mia,Elm", header)
+    == "students.csv, line 2: a quote isn't closed"
+}
