@@ -1,6 +1,7 @@
 // Reads a CSV file's rows as records, and says where a problem is.
 
 import csv
+import time
 import unicode
 
 pub type Filled = Text where not it.is_empty(), "can't be blank"
@@ -49,4 +50,14 @@ fn cell_reason(bad: csv.RecordError) -> Text {
 // Splits a cell such as "Elm; Oak".
 pub fn items(cell: Str) -> List<Text> {
   cell.split(';').map(item => copy unicode.trim(item)).filter(item => not item.is_empty())
+}
+
+// A time without an offset is refused, since providers log in different zones, and a wrong guess
+// would change which version came last.
+pub fn read_time(cell: Str, place: Place) -> (Moment, time.Offset) {
+  (stamp, offset) = time.Timestamp.parse_zoned(cell) catch _ {
+    fail place.problem("expected a time with its offset, such as 2027-01-07T09:30:00-06:00")
+  }
+
+  (stamp.moment(), offset)
 }

@@ -1,0 +1,72 @@
+// What the district announced, to which schools, and how it was corrected.
+
+import csv
+import time
+import ./message { Version }
+import ./roster { Home, Roster, school_key }
+import ./sheet { Filled, Place }
+
+pub data Edition { version: Version, issued: Moment, offset: time.Offset, text: Text }
+
+pub type Bulletin {
+  pub readonly current: Edition,
+  versions: Set<Int> = Set(),
+  is_for_all: Bool = false,
+  school_keys: Set<Text> = Set(),
+}
+  // The current version is the highest, whatever the order of the rows.
+  claim every version in @versions { version <= @current.version }
+
+data BulletinRow { bulletin: Filled, version: Version, issued: Text, schools: Text, text: Filled }
+BulletinRow is csv.Csv
+
+// Returns the bulletins by their ids.
+pub fn read_bulletins(text: Str, roster: Roster) -> Map<Text, Bulletin> {
+  var bulletins = Map<Text, Bulletin>()
+  sheet.each_row<BulletinRow>("bulletins.csv", text, (row, place) => {
+    (issued, offset) = sheet.read_time(row.issued, place)
+    edition = Edition { version: row.version, issued, offset, text: row.text }
+    edit bulletin = bulletins.get_or_insert(row.bulletin, Bulletin { current: edition })
+    if bulletin.has_version(row.version) {
+      fail place.problem("{row.bulletin} already has a version {row.version}")
+    }
+
+    bulletin.add_edition(edition)
+    bulletin.add_schools(sheet.items(row.schools), roster, place)
+  })
+
+  if bulletins.is_empty() {
+    fail Place { file: "bulletins.csv", line: 1 }.problem("there are no bulletins")
+  }
+
+  bulletins
+}
+
+fn Bulletin.add_edition(edit self, edition: Edition) {
+  if edition.version > @current.version { @current = edition }
+  @versions.add(edition.version)
+}
+
+// A school stays once any version has named it, since its families need to hear that it was
+// dropped. A misspelled one is refused, or its homes would be missing from the call list.
+fn Bulletin.add_schools(edit self, schools: [Text], roster: Roster, place: Place) {
+  if schools.is_empty() {
+    fail place.problem("schools: name at least one, or write all")
+  }
+
+  for school in schools {
+    if school_key(school) == "all" {
+      @is_for_all = true
+    } else if roster.has_school(school) {
+      @school_keys.add(school_key(school))
+    } else {
+      fail place.problem("no student attends a school called {school}")
+    }
+  }
+}
+
+pub fn Bulletin.has_version(self, version: Version) -> Bool { @versions.has(version) }
+
+pub fn Bulletin.is_for(self, home: Home) -> Bool {
+  home.children.any(child => @is_for_all or @school_keys.has(school_key(child.school)))
+}
