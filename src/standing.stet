@@ -12,8 +12,6 @@ pub data Attempt { message: Message, route: Route }
 pub data Receipt { attempt: Attempt, report: Report }
 pub type Standing = missed | outdated(Receipt) | reached(Receipt)
 
-pub fn Standing.needs_call(self) -> Bool { self is not :reached(_) }
-
 // The home's own message brought it the current version, and every other version that may have
 // reached the home came strictly earlier.
 pub spec fn is_last_word(attempt: Attempt, attempts: [Attempt], current: Version) -> Bool {

@@ -1,0 +1,77 @@
+import ./bulletins { read_bulletins }
+import ./message { Outcome, Report, Version }
+import ./roster { read_roster }
+
+// Mia lives in H1 and H2, which both list her grandmother's phone. Leo is her brother in H1.
+const students = """
+  household,name,school
+  H1,Mia,Elm
+  H1,Leo,Oak
+  H2,Mia,Elm
+  H3,Zoe,Ash
+  """
+
+const guardians = """
+  guardian,household,name,phone,email
+  Ana,H1,Ana,555-0101;555-0199,
+  Sam,H1,Sam,555-0101,
+  Ben,H2,Ben,555-0102;555-0199,
+  Kim,H3,Kim,555-0103,
+  """
+
+const corrected = """
+  bulletin,version,issued,schools,text
+  snow,1,2027-01-07T09:00:00Z,Elm;Oak,Closing at 1:30
+  snow,2,2027-01-07T10:00:00Z,Elm;Oak,Closing at 12:30
+  """
+
+fn text(
+  minute: Int,
+  version: Version,
+  guardian: Str,
+  to: Str,
+  outcome: Outcome = :delivered,
+) -> Message {
+  at = Moment.epoch() + 1m * minute
+  reports: List<Report> = [Report { at, outcome }]
+  Message { id: "m{minute}", sent_at: at, version, guardian, channel: :text, to, reports }
+}
+
+fn calls(messages: [Message]) -> List<Text> {
+  district = read_roster(students, guardians)
+  known = read_bulletins(corrected, district)
+  call_list(histories(known["snow"], messages, district)).map(history => {
+    "{history.household} {if history.standing is :missed { "missed" } else { "outdated" }}"
+  })
+}
+
+test "a home that nobody tried is missed, once for all its children" {
+  expect calls([]) == ["H1 missed", "H2 missed"]
+}
+
+test "reaching one of a child's homes leaves the other on the list" {
+  expect calls([text(1, 2, "Ana", "555-0101")]) == ["H2 missed"]
+  expect calls([text(1, 2, "Ana", "555-0199")]) == ["H2 missed"]
+  expect calls([text(1, 2, "Ana", "555-0199"), text(2, 2, "Ben", "555-0199")]) == []
+}
+
+test "any guardian reaches the home, and any can leave it outdated" {
+  expect calls([text(1, 1, "Ana", "555-0101"), text(2, 2, "Sam", "555-0199")]) == ["H2 missed"]
+  expect calls([text(1, 2, "Ana", "555-0101"), text(2, 1, "Sam", "555-0101")])
+    == ["H2 missed", "H1 outdated"]
+}
+
+test "an old version that comes late to a shared phone outdates both homes" {
+  both = [text(1, 2, "Ana", "555-0101"), text(2, 2, "Ben", "555-0102")]
+  expect calls([both[0], both[1], text(3, 1, "Ana", "555-0199")]) == ["H1 outdated", "H2 outdated"]
+  expect calls([both[0], both[1], text(3, 1, "Ana", "555-0199", :bounced)]) == []
+}
+
+test "a message to a number that the home doesn't list, or to a stranger, clears nobody" {
+  expect calls([text(1, 2, "Ana", "555-0102"), text(2, 2, "Pat", "555-0101")])
+    == ["H1 missed", "H2 missed"]
+}
+
+test "a home at another school is tracked once it's sent the bulletin" {
+  expect calls([text(1, 1, "Kim", "555-0103")]) == ["H1 missed", "H2 missed", "H3 outdated"]
+}
