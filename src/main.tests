@@ -1,0 +1,87 @@
+// These tests run the real main on a simulated machine that holds the files in example/.
+import server/scenarios { CommandResult, read_file, run_command, write_file }
+
+fn with_example(scene: fn()) {
+  scenarios.run(main, autostart: false, () => {
+    for (name, bytes) in example_files { write_file("day/{name}", bytes) }
+    scene()
+  })
+}
+
+const example_files = embed "../example/"
+const expected_calls: Str = embed "../test/expected/calls.txt"
+
+fn append(name: Str, rows: Str) {
+  had = read_file("day/{name}") else panic("the example has this file")
+  write_file("day/{name}", "{had}{rows}\n")
+}
+
+test "the example's call list" with scenarios {
+  with_example(() => {
+    expect run_command("calls day") == CommandResult { stdout: expected_calls }
+  })
+}
+
+test "a call that the office logs takes the home off the list" with scenarios {
+  with_example(() => {
+    append("sends.csv", "office1,2027-01-07T10:30:00-06:00,early-close,2,G3,call,312-555-0103")
+    expect run_command("calls day").stdout.contains("H3: OUTDATED")
+    append("results.csv", "office1,2027-01-07T10:30:20-06:00,answered")
+    expect not run_command("calls day").stdout.contains("H3")
+  })
+}
+
+test "each bulletin has its own list" with scenarios {
+  with_example(() => {
+    append("bulletins.csv", "game,1,2027-01-07T11:00:00+01:00,Ash High,\"No game.\nGo home.\"")
+    append("sends.csv", "g1,2027-01-07T11:01:00+01:00,game,1,G6,text,312-555-0106")
+    append("results.csv", "g1,2027-01-07T11:02:00+01:00,delivered")
+    game = """
+      game: version 1, issued 2027-01-07 11:00:00 (times are UTC+01:00)
+      > No game.
+      > Go home.
+      1 home: 1 reached, 0 outdated, 0 missed
+
+      There's nobody to call.
+
+      """
+    expect run_command("calls day --bulletin game") == CommandResult { stdout: game }
+    expect run_command("calls day") == CommandResult { stdout: "{expected_calls}\n\n{game}" }
+    expect run_command("calls day --bulletin gam")
+      == CommandResult { exit_code: 2, stderr: "heard: there's no bulletin called gam\n" }
+  })
+}
+
+test "a row that can't be placed gets a warning, and the list is still printed" with scenarios {
+  with_example(() => {
+    append("results.csv", "s99,2027-01-07T16:20:00Z,delivered")
+    expect run_command("calls day") == CommandResult {
+      exit_code: 3,
+      stdout: expected_calls,
+      stderr: "heard: warning: results.csv, line 14: s99 isn't in sends.csv, so this result is left out\n",
+    }
+  })
+}
+
+test "a row or a file that can't be read stops the run, and no list is printed" with scenarios {
+  with_example(() => {
+    append("results.csv", "s1,2027-01-07T16:20:00Z")
+    expect run_command("calls day") == CommandResult {
+      exit_code: 1,
+      stderr: "heard: results.csv, line 14: a row has a different number of cells than the header\n",
+    }
+
+    expect run_command("calls night") == CommandResult {
+      exit_code: 2,
+      stderr: "heard: \"night/students.csv\": no such file or folder\n",
+    }
+  })
+}
+
+test "text from a file can't drive the terminal or forge a line" with scenarios {
+  with_example(() => {
+    append("students.csv", "\"H7\u{1b}[2J\",\"Al\nH8: MISSED\",Oak Middle")
+    output = run_command("calls day").stdout
+    expect output.contains("H7") and not output.contains("\u{1b}") and not output.contains("\nH8")
+  })
+}
