@@ -4,9 +4,11 @@ import printf { replace_control_chars }
 import unicode
 import zone
 import ./bulletins { Edition }
+import ./fallbacks { Trail, final_outcome, trails }
 import ./histories { History, call_list }
-import ./roster { Guardian }
-import ./standing { Receipt }
+import ./message { Outcome }
+import ./roster { Guardian, Home }
+import ./standing { Attempt, Receipt }
 
 pub fn calls(bulletin: Str, current: Edition, all: [History]) -> Text {
   var output = heading(bulletin, current, all)
@@ -15,7 +17,8 @@ pub fn calls(bulletin: Str, current: Edition, all: [History]) -> Text {
 
   for history in to_call {
     output.add("\n{line(verdict(history, current))}")
-    output.add(unicode.format_table(members(history), []))
+    tried = tried_lines(history).map(words => row("Tried", words))
+    output.add(unicode.format_table(members(history) + tried, []))
   }
 
   output
@@ -50,12 +53,14 @@ fn receipt_text(last: Receipt, current: Edition) -> Text {
   "version {message.version} at {local_time(last.report.at, current)} ({how})"
 }
 
-// The empty cell that begins each row indents it.
+// The empty cell indents the row.
+fn row(label: Str, words: Str) -> List<Text> { ["", label, words] }
+
 fn members(history: History) -> List<List<Text>> {
   var rows = List<List<Text>>()
-  for child in history.home.children { rows.push(["", "Child", "{child.name} ({child.school})"]) }
-  for _, guardian in history.home.guardians { rows.push(["", "Guardian", contact(guardian)]) }
-  if history.home.guardians.is_empty() { rows.push(["", "Guardian", "none on file"]) }
+  for child in history.home.children { rows.push(row("Child", "{child.name} ({child.school})")) }
+  for _, guardian in history.home.guardians { rows.push(row("Guardian", contact(guardian))) }
+  if history.home.guardians.is_empty() { rows.push(row("Guardian", "none on file")) }
   rows
 }
 
@@ -63,6 +68,42 @@ fn contact(guardian: Guardian) -> Text {
   phones: List<Text> = if guardian.phones.is_empty() { ["no phone"] } else { guardian.phones }
   "{guardian.name}: {(phones + guardian.emails).join(", ")}"
 }
+
+fn tried_lines(history: History) -> List<Text> {
+  if history.attempts.is_empty() { return ["nothing was sent"] }
+  trails(history.attempts).map(trail => trail_text(trail, history.home))
+}
+
+// As in "v2 to Ben Ortiz: text bounced -> call voicemail full", where an arrow marks a fallback.
+fn trail_text(trail: Trail, home: Home) -> Text {
+  var words = "v{trail.version} to {addressee(trail.guardian, home)}: "
+  for index, step in trail.steps {
+    if index > 0 {
+      words.add(if step.cause is none { ", " } else { " -> " })
+    }
+
+    message = step.attempt.message
+    words.add("{message.channel.name} {outcome_text(final_outcome(message))}")
+    if step.attempt.route is not :own { words.add(" at {address_text(step.attempt)}") }
+  }
+
+  words
+}
+
+// Someone outside the home isn't named, since the entry may be read out to the family.
+fn addressee(guardian: Str, home: Home) -> Text {
+  home.guardians.get(guardian)?.name else "someone else"
+}
+
+fn address_text(attempt: Attempt) -> Text {
+  match attempt.route {
+    :own => attempt.message.to
+    :unlisted => "{attempt.message.to} (not on file)"
+    :shared => "{attempt.message.to} (shared)"
+  }
+}
+
+fn outcome_text(outcome: Outcome?) -> Str { outcome?.label else "got no result" }
 
 fn local_offset(current: Edition) -> zone.Offset {
   zone.Offset { seconds: current.offset * 60, name: "" }
