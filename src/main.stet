@@ -20,8 +20,14 @@ data Options {
 
 type Command =
   | calls(folder: cli.File)  // list the homes that were missed or have an outdated version
+  | history(folder: cli.File, HistoryOptions)  // show each home's sends and results
+
+data HistoryOptions {
+  household: Text?,  // show only this home
+}
 
 Options is cli.Cli { bulletin as "--bulletin ID", command as "COMMAND" }
+HistoryOptions is cli.Cli { household as "--household ID" }
 
 type NotFound { reason: Text }
 
@@ -31,8 +37,10 @@ const exit_with_warnings: u8 = 3
 
 // Returns the whole report, so that a refused run prints no part of a list.
 fn run(options: Options) -> (Text, List<Problem>) {
-  :calls(operand) = options.command
-  folder = operand.path()
+  folder = match options.command {
+    :calls(operand) | :history(operand, _) => operand.path()
+  }
+
   district =
     read_roster(io.read_text("{folder}/students.csv"), io.read_text("{folder}/guardians.csv"))
 
@@ -48,11 +56,21 @@ fn run(options: Options) -> (Text, List<Problem>) {
     fail NotFound { reason: "there's no bulletin called {id}" }
   }
 
+  if options.command is :history(_, view)
+      and view.household is some(id)
+      and not district.homes.has(id) {
+    fail NotFound { reason: "there's no household called {id}" }
+  }
+
   var sections = List<Text>()
   for id, bulletin in known {
     if options.bulletin is some(wanted) and wanted != id { continue }
     messages: [Message] = log.by_bulletin.get(id) else []
-    sections.push(report.calls(id, bulletin.current, histories(bulletin, messages, district)))
+    all = histories(bulletin, messages, district)
+    sections.push(match options.command {
+      :calls(_) => report.calls(id, bulletin.current, all)
+      :history(_, view) => report.history(id, bulletin.current, all, view.household)
+    })
   }
 
   (sections.join("\n\n"), log.warnings)

@@ -10,6 +10,7 @@ fn with_example(scene: fn()) {
 
 const example_files = embed "../example/"
 const expected_calls: Str = embed "../test/expected/calls.txt"
+const expected_history: Str = embed "../test/expected/history.txt"
 
 fn append(name: Str, rows: Str) {
   had = read_file("day/{name}") else panic("the example has this file")
@@ -83,5 +84,32 @@ test "text from a file can't drive the terminal or forge a line" with scenarios 
     append("students.csv", "\"H7\u{1b}[2J\",\"Al\nH8: MISSED\",Oak Middle")
     output = run_command("calls day").stdout
     expect output.contains("H7") and not output.contains("\u{1b}") and not output.contains("\nH8")
+  })
+}
+
+test "the example's histories" with scenarios {
+  with_example(() => {
+    expect run_command("history day") == CommandResult { stdout: expected_history }
+  })
+}
+
+test "--household shows one home's history" with scenarios {
+  with_example(() => {
+    one = run_command("history day --household H4").stdout
+    expect one.contains("H4: reached") and one.count("Child") == 1
+    expect run_command("history day --household H6").stdout
+      .ends_with("H6: this bulletin isn't for this home\n")
+    expect run_command("history day --household H9")
+      == CommandResult { exit_code: 2, stderr: "heard: there's no household called H9\n" }
+  })
+}
+
+test "a history marks a retry, and a number that isn't on file" with scenarios {
+  with_example(() => {
+    append("sends.csv", "s12,2027-01-07T10:30:00-06:00,early-close,2,G2,call,312-555-0177")
+    append("results.csv", "s12,2027-01-07T10:30:20-06:00,answered")
+    output = run_command("history day --household H2").stdout
+    expect output.contains("H2: MISSED")
+    expect output.contains("call 312-555-0177 (not on file)  sent as a retry (call voicemail full)")
   })
 }

@@ -4,7 +4,7 @@ import printf { replace_control_chars }
 import unicode
 import zone
 import ./bulletins { Edition }
-import ./fallbacks { Trail, final_outcome, trails }
+import ./fallbacks { Step, Trail, final_outcome, trails }
 import ./histories { History, call_list }
 import ./message { Outcome }
 import ./roster { Guardian, Home }
@@ -19,6 +19,23 @@ pub fn calls(bulletin: Str, current: Edition, all: [History]) -> Text {
     output.add("\n{line(verdict(history, current))}")
     tried = tried_lines(history).map(words => row("Tried", words))
     output.add(unicode.format_table(members(history) + tried, []))
+  }
+
+  output
+}
+
+// Shows every home's history, or just one's. The heading counts them all either way.
+pub fn history(bulletin: Str, current: Edition, all: [History], household: Text?) -> Text {
+  var output = heading(bulletin, current, all)
+  shown = all.filter(each => household is none or household == each.household)
+  if household is some(id) and shown.is_empty() {
+    output.add("\n{line("{id}: this bulletin isn't for this home")}")
+  }
+
+  for each in shown {
+    output.add("\n{line(verdict(each, current))}")
+    output.add(unicode.format_table(members(each), []))
+    output.add(timeline(each, current))
   }
 
   output
@@ -88,6 +105,43 @@ fn trail_text(trail: Trail, home: Home) -> Text {
   }
 
   words
+}
+
+// Every send and result in order of time, so that a late delivery shows where it landed.
+fn timeline(history: History, current: Edition) -> Text {
+  if history.attempts.is_empty() { return "  Nothing was sent.\n" }
+
+  var events = List<(Moment, Attempt, Text)>()
+  for trail in trails(history.attempts) {
+    for step in trail.steps {
+      message = step.attempt.message
+      events.push((message.sent_at, step.attempt, send_text(step)))
+      for report in message.reports { events.push((report.at, step.attempt, report.outcome.label)) }
+    }
+  }
+
+  events.sort_by(event => event.0)
+  rows = events.map(((at, attempt, what)) => event_row(at, attempt, what, history.home, current))
+  unicode.format_table(rows, [])
+}
+
+fn event_row(at: Moment, attempt: Attempt, what: Str, home: Home, current: Edition) -> List<Text> {
+  message = attempt.message
+  [
+    "",
+    local_time(at, current),
+    "v{message.version}",
+    message.id,
+    addressee(message.guardian, home),
+    "{message.channel.name} {address_text(attempt)}",
+    what,
+  ]
+}
+
+fn send_text(step: Step) -> Text {
+  cause = step.cause else return "sent"
+  kind = if cause.channel == step.attempt.message.channel { "retry" } else { "fallback" }
+  "sent as a {kind} ({cause.channel.name} {outcome_text(cause.outcome)})"
 }
 
 // Someone outside the home isn't named, since the entry may be read out to the family.
