@@ -44,9 +44,9 @@ pub fn history(bulletin: Str, current: Edition, all: [History], household: Text?
 fn heading(bulletin: Str, current: Edition, all: [History]) -> Text {
   offset = local_offset(current).format("%:z", current.issued)
   issued = local_time(current.issued, current)
-  reached = all.count(history => history.standing is :reached(_))
-  outdated = all.count(history => history.standing is :outdated(_))
-  missed = all.count(history => history.standing is :missed)
+  reached = all.count(history => history.standing is :reached(_)).with_commas()
+  outdated = all.count(history => history.standing is :outdated(_)).with_commas()
+  missed = all.count(history => history.standing is :missed).with_commas()
   homes = all.size.with_noun("home", "homes")
 
   line("{bulletin}: version {current.version}, issued {issued} (times are UTC{offset})")
