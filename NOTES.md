@@ -25,3 +25,29 @@ SPEC.md leaves these open. Each has the answer that the program gives today.
 5. Siblings in one home make one entry, whichever schools they attend.
 6. A home that got the current version last isn't called.
 7. A log row that can't be read or placed is never dropped in silence.
+
+## Other rules
+- A guardian belongs to one household, and a roster that puts one in two is refused. Further rows
+  for the same guardian add phones and emails.
+- A message to an address that the guardian's home doesn't list is treated like one to a shared
+  phone: it can't clear the home, but can leave it outdated.
+- A home that received nothing of its own is MISSED, whatever came to a shared or unlisted address.
+- If a current and a superseded version arrive at the same instant, the home is outdated. If a
+  delivery and its bounce do, the message wasn't received.
+- A home at none of a bulletin's schools is tracked too, if one of its guardians was sent it.
+- Phone numbers match by their digits, without the 1 that begins an 11-digit number. Emails and
+  school names match in any case. Ids have to match exactly.
+- A send is a fallback if that guardian hadn't yet received that version, and an earlier message of
+  it had failed or had gone a minute without arriving. On the same channel it's called a retry.
+- A home's history shows someone else's message to a shared address only if it arrived, and doesn't
+  name them.
+- The call list has missed homes first, and then outdated ones, each in the order of students.csv.
+  Each bulletin has its own list.
+- Times are shown at the offset of the current version's `issued` time. They aren't compared with
+  the clock, so a result that's dated in the future counts.
+- A repeated row in sends.csv or results.csv counts once.
+- These get a warning: a result for an unknown send, a result dated before its send (which still
+  counts), a send to an unknown guardian, and the first send of an unknown bulletin.
+- These are refused: two different sends with one id, a version that's listed twice, a send of a
+  version that bulletins.csv lacks, a school that no student attends, a result that doesn't suit its
+  channel, and a file of students or bulletins with no rows.
