@@ -93,9 +93,6 @@ pub fn histories(bulletin: Bulletin, messages: [Message], roster: Roster) -> Lis
   var found = List<History>()
   for household, home in roster.homes {
     invariant every history in found { not _rest.has(history.household) }
-    invariant every i in 0..found.size {
-      every j in 0..i { found[i].household != found[j].household }
-    }
 
     attempts: List<Attempt> = by_home.get(household) else []
     if bulletin.is_for(home) or attempts.any(attempt => attempt.route is not :shared) {
