@@ -82,6 +82,10 @@ pub fn histories(bulletin: Bulletin, messages: [Message], roster: Roster) -> Lis
   }
 
   claim every history in result {
+    history.standing == standing(history.attempts, bulletin.current.version)
+  }
+
+  claim every history in result {
     if history.standing is :reached(last) {
       is_cleared_by(
         last.attempt.message, history.household, bulletin.current.version, messages, roster,
