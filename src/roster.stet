@@ -8,11 +8,54 @@ pub data Child { name: Text, school: Text }
 pub data Guardian { name: Text, phones: List<Text> = [], emails: List<Text> = [] }
 pub data Home { children: List<Child> = [], guardians: Map<Text, Guardian> = Map() }
 
+pub spec fn has_key(addresses: [Text], key: Text) -> Bool {
+  any address in addresses { address_key(address) == key }
+}
+
+pub spec fn Guardian.lists_key(self, key: Text) -> Bool {
+  opaque
+  has_key(@phones, key) or has_key(@emails, key)
+}
+
+pub spec fn Home.lists_key(self, key: Text) -> Bool {
+  any id: Text {
+    @guardians.get(id) is some(guardian) and guardian.lists_key(key)
+  }
+}
+
+// One of the home's guardians has this phone number or email address on file, in some spelling.
+pub spec fn Home.lists(self, address: Text) -> Bool {
+  address_key(address) is some(key) and @lists_key(key)
+}
+
 pub type Roster {
   pub readonly homes: Map<Text, Home> = Map(),
   pub readonly home_of_guardian: Map<Text, Text> = Map(),
   homes_at_address: Map<Text, Set<Text>> = Map(),
   school_keys: Set<Text> = Set(),
+}
+  // The index of guardians agrees with the homes, both ways. So nobody is a guardian in two.
+  claim every id, household in @home_of_guardian {
+    @homes.get(household) is some(home) and home.guardians.has(id)
+  }
+  claim every household, home in @homes {
+    every id, _ in home.guardians { @home_of_guardian.get(id) == household }
+  }
+
+  // So does the index of addresses.
+  claim every key: Text {
+    every household: Text {
+      is_indexed(@homes_at_address, key, household)
+        == (@homes.get(household) is some(home) and home.lists_key(key))
+    }
+  }
+
+spec fn is_indexed(index: Map<Text, Set<Text>>, key: Text, household: Text) -> Bool {
+  index.get(key) is some(listers) and listers.has(household)
+}
+
+spec fn Roster.lives_in(self, child: Child, household: Text) -> Bool {
+  @homes.get(household) is some(home) and home.children.has(child)
 }
 
 data StudentRow { household: Filled, name: Filled, school: Filled }
@@ -35,6 +78,15 @@ pub fn read_roster(students: Str, guardians: Str) -> Roster {
 }
 
 fn Roster.add_student(edit self, row: StudentRow) {
+  // The child joins the row's home and no other, and no home loses a child.
+  claim every household: Text {
+    every child: Child {
+      @lives_in(child, household)
+        == ((old self).lives_in(child, household)
+          or (household == row.household and child.name == row.name and child.school == row.school))
+    }
+  }
+
   edit home = @homes.get_or_insert(row.household, Home {})
   _ = home.children.push_unique(Child { name: row.name, school: row.school })
   @school_keys.add(school_key(row.school))
@@ -42,27 +94,98 @@ fn Roster.add_student(edit self, row: StudentRow) {
 
 // A guardian has just one home. Otherwise one message to them would clear two.
 fn Roster.add_guardian(edit self, row: GuardianRow, place: sheet.Place) {
+  claim fails == ((old @home_of_guardian).get(row.guardian) is some(had) and had != row.household)
+  claim if succeeds { @home_of_guardian.get(row.guardian) == row.household }
+  claim every household: Text {
+    every child: Child {
+      @lives_in(child, household) == (old self).lives_in(child, household)
+    }
+  }
+
   if @home_of_guardian.get(row.guardian) is some(other) and other != row.household {
     fail place.problem("guardian {row.guardian} is already in household {other}")
   }
 
+  added = Guardian {
+    name: row.name,
+    phones: sheet.items(row.phone),
+    emails: sheet.items(row.email),
+  }
+
   @home_of_guardian[row.guardian] = row.household
+  @homes.get_or_insert(row.household, Home {}).add_guardian(row.guardian, added)
+  prove every other: Text {
+    other == row.household or identical(@homes.get(other), (old @homes).get(other))
+  }
 
-  phones = sheet.items(row.phone)
-  emails = sheet.items(row.email)
-  edit home = @homes.get_or_insert(row.household, Home {})
-  edit guardian = home.guardians.get_or_insert(row.guardian, Guardian { name: row.name })
-  for phone in phones { _ = guardian.phones.push_unique(phone) }
-  for email in emails { _ = guardian.emails.push_unique(email) }
+  prove every key: Text {
+    @homes[row.household].lists_key(key)
+      == (is_indexed(@homes_at_address, key, row.household) or added.lists_key(key))
+  }
 
-  for address in phones + emails {
+  index_addresses(edit @homes_at_address, added.phones, row.household)
+  index_addresses(edit @homes_at_address, added.emails, row.household)
+}
+
+// A further row for a guardian adds to their phones and emails.
+fn Home.add_guardian(edit self, id: Text, added: Guardian) {
+  claim @children == old @children
+  claim every other: Text {
+    @guardians.has(other) == (other == id or (old @guardians).has(other))
+  }
+
+  claim every key: Text {
+    @lists_key(key) == ((old self).lists_key(key) or added.lists_key(key))
+  }
+
+  @guardians.get_or_insert(id, Guardian { name: added.name }).add_addresses(added)
+  prove every other: Text {
+    other == id or @guardians.get(other) == (old @guardians).get(other)
+  }
+
+  prove every key: Text {
+    @guardians[id].lists_key(key)
+      == (((old @guardians).get(id) is some(had) and had.lists_key(key)) or added.lists_key(key))
+  }
+}
+
+fn Guardian.add_addresses(edit self, added: Guardian) {
+  claim every key: Text {
+    @lists_key(key) == ((old self).lists_key(key) or added.lists_key(key))
+  }
+
+  for phone in added.phones { _ = @phones.push_unique(phone) }
+  for email in added.emails { _ = @emails.push_unique(email) }
+}
+
+fn index_addresses(edit index: Map<Text, Set<Text>>, addresses: [Text], household: Text) {
+  claim every key: Text {
+    every other: Text {
+      is_indexed(index, key, other)
+        == (is_indexed(old index, key, other) or (other == household and has_key(addresses, key)))
+    }
+  }
+
+  for at, address in addresses {
+    invariant every key: Text {
+      every other: Text {
+        is_indexed(index, key, other)
+          == (is_indexed(old index, key, other)
+            or (other == household and has_key(addresses[..at], key)))
+      }
+    }
+
     key = address_key(address) else continue
-    @homes_at_address.get_or_insert(key, Set()).add(row.household)
+    index.get_or_insert(key, Set()).add(household)
   }
 }
 
 // The homes in which some guardian lists this phone number or email address.
 pub fn Roster.homes_at(self, address: Str) -> List<Text> {
+  claim every household: Text {
+    result.has(household) == (@homes.get(household) is some(home) and home.lists(address))
+  }
+
   key = address_key(address) else return []
   homes = @homes_at_address.get(key) else return []
   homes.keys()
@@ -75,6 +198,14 @@ pub fn school_key(school: Str) -> Text { unicode.name_key(school) }
 // The roster and each provider spell an address in their own way, as with (312) 555-0101 and
 // +13125550101. Returns none for what isn't an address at all, such as "n/a".
 pub fn address_key(address: Str) -> Text? {
+  spec all_digits = address.bytes.filter(byte => byte is '0'..='9')
+  spec has_country_code = all_digits.size == 11 and all_digits[0] == '1'
+  claim (result is none) == (not address.has('@') and all_digits.is_empty())
+  claim if address.has('@') { result == unicode.name_key(address) }
+  claim if not address.has('@') and result is some(key) {
+    key.bytes == if has_country_code { all_digits[1..] } else { all_digits }
+  }
+
   if address.has('@') { return unicode.name_key(address) }
 
   var digits = ""

@@ -38,6 +38,12 @@ test "an address is found however it's spelled, in each home that lists it" {
   expect roster.homes_at(each("3125550199", "n/a", "")) == []
 }
 
+test "a further row adds to a guardian's addresses, and repeats none" {
+  rows = "G1,H1,Ana,555-0101,\nG1,H1,A. Ortiz,555-0102;555-0101,ana@example.org"
+  expect read_roster(students, header + rows).homes["H1"].guardians.values()
+    == [Guardian { name: "Ana", phones: ["555-0101", "555-0102"], emails: ["ana@example.org"] }]
+}
+
 test "a spreadsheet's export is read as it comes" {
   exported = "\u{feff}School, Name ,Grade,HOUSEHOLD\r\nElm,\"Ortiz, Mia\",3, H1 \r\n,,,\r\n"
   expect read_roster(exported, header).homes["H1"].children
