@@ -24,15 +24,7 @@ BulletinRow is csv.Csv
 pub fn read_bulletins(text: Str, roster: Roster) -> Map<Text, Bulletin> {
   var bulletins = Map<Text, Bulletin>()
   sheet.each_row<BulletinRow>("bulletins.csv", text, (row, place) => {
-    (issued, offset) = sheet.read_time(row.issued, place)
-    edition = Edition { version: row.version, issued, offset, text: row.text }
-    edit bulletin = bulletins.get_or_insert(row.bulletin, Bulletin { current: edition })
-    if bulletin.has_version(row.version) {
-      fail place.problem("{row.bulletin} already has a version {row.version}")
-    }
-
-    bulletin.add_edition(edition)
-    bulletin.add_schools(sheet.items(row.schools), roster, place)
+    add_row(edit bulletins, row, roster, place)
   })
 
   if bulletins.is_empty() {
@@ -40,6 +32,47 @@ pub fn read_bulletins(text: Str, roster: Roster) -> Map<Text, Bulletin> {
   }
 
   bulletins
+}
+
+// A row's list of schools includes the one that has this key.
+spec fn names(schools: [Text], key: Text) -> Bool {
+  any school in schools { school_key(school) == "all" or school_key(school) == key }
+}
+
+fn add_row(edit bulletins: Map<Text, Bulletin>, row: BulletinRow, roster: Roster, place: Place) {
+  // A bulletin covers the schools that its rows name, and no others.
+  claim if succeeds {
+    bulletins.get(row.bulletin) is some(now) and every key: Text {
+      now.covers(key)
+        == (names(sheet.items(row.schools), key)
+          or ((old bulletins).get(row.bulletin) is some(had) and had.covers(key)))
+    }
+  }
+
+  // Its current version is the highest that a row gives.
+  claim if succeeds {
+    bulletins.get(row.bulletin) is some(now)
+      and now.current.version
+        == if (old bulletins).get(row.bulletin) is some(had) {
+          max(had.current.version, row.version)
+        } else {
+          row.version
+        }
+  }
+
+  claim every other: Text {
+    other == row.bulletin or identical(bulletins.get(other), (old bulletins).get(other))
+  }
+
+  (issued, offset) = sheet.read_time(row.issued, place)
+  edition = Edition { version: row.version, issued, offset, text: row.text }
+  edit bulletin = bulletins.get_or_insert(row.bulletin, Bulletin { current: edition })
+  if bulletin.has_version(row.version) {
+    fail place.problem("{row.bulletin} already has a version {row.version}")
+  }
+
+  bulletin.add_edition(edition)
+  bulletin.add_schools(sheet.items(row.schools), roster, place)
 }
 
 fn Bulletin.add_edition(edit self, edition: Edition) {
@@ -50,11 +83,22 @@ fn Bulletin.add_edition(edit self, edition: Edition) {
 // A school stays once any version has named it, since its families need to hear that it was
 // dropped. A misspelled one is refused, or its homes would be missing from the call list.
 fn Bulletin.add_schools(edit self, schools: [Text], roster: Roster, place: Place) {
+  claim @current == old @current
+  claim if succeeds {
+    every key: Text {
+      @covers(key) == ((old self).covers(key) or names(schools, key))
+    }
+  }
+
   if schools.is_empty() {
     fail place.problem("schools: name at least one, or write all")
   }
 
-  for school in schools {
+  for at, school in schools {
+    invariant every key: Text {
+      @covers(key) == ((old self).covers(key) or names(schools[..at], key))
+    }
+
     if school_key(school) == "all" {
       @is_for_all = true
     } else if roster.has_school(school) {
@@ -67,6 +111,10 @@ fn Bulletin.add_schools(edit self, schools: [Text], roster: Roster, place: Place
 
 pub fn Bulletin.has_version(self, version: Version) -> Bool { @versions.has(version) }
 
+pub spec fn Bulletin.covers(self, key: Text) -> Bool { @is_for_all or @school_keys.has(key) }
+
 pub fn Bulletin.is_for(self, home: Home) -> Bool {
+  claim result == any child in home.children { @covers(school_key(child.school)) }
+
   home.children.any(child => @is_for_all or @school_keys.has(school_key(child.school)))
 }

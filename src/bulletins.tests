@@ -36,6 +36,17 @@ test "a bulletin is for every school that any version named" {
     == ["H1", "H2"]
 }
 
+test "one child at a named school is enough, and a home without children is in no audience" {
+  district = read_roster(
+    "household,name,school\nH1,Mia,Elm\nH1,Leo,Oak",
+    "guardian,household,name,phone,email\nG2,H2,Ben,555-0102,",
+  )
+
+  row = "snow,1,2027-01-07T09:00:00Z,{each("Elm", "Oak", "all")},x"
+  bulletin = read_bulletins(header + row, district)["snow"]
+  expect bulletin.is_for(district.homes["H1"]) and not bulletin.is_for(district.homes["H2"])
+}
+
 test "a bad bulletin is refused, with the place" {
   expect refusal("") == "bulletins.csv, line 1: there are no bulletins"
   expect refusal("snow,1,2027-01-07T09:00:00Z,Elms,x")
