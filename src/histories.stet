@@ -3,12 +3,31 @@
 import ./bulletins { Bulletin }
 import ./message { Message, Version, receipt }
 import ./roster { Home, Roster }
-import ./standing { Attempt, Standing, standing }
+import ./standing { Attempt, Route, Standing, standing }
 
 pub data History { household: Text, home: Home, attempts: List<Attempt>, standing: Standing }
 
 spec fn is_sent_to(message: Message, household: Text, roster: Roster) -> Bool {
   roster.home_of_guardian.get(message.guardian) == household
+}
+
+// How a message bears on a home, going by the home's own record and not by the roster's indexes.
+spec fn route_to(home: Home, message: Message) -> Route? {
+  if home.guardians.has(message.guardian) {
+    return if home.lists(message.to) { :own } else { :unlisted }
+  }
+
+  if home.lists(message.to) and receipt(message.reports) is not none { :shared } else { none }
+}
+
+// These are all the messages that bear on the home and no others, each with its route.
+spec fn are_attempts_at(home: Home, attempts: [Attempt], messages: [Message]) -> Bool {
+  (every attempt in attempts {
+    messages.has(attempt.message) and route_to(home, attempt.message) == attempt.route
+  })
+    and (every message in messages {
+      if route_to(home, message) is some(route) { attempts.has(Attempt { message, route }) }
+    })
 }
 
 fn attempts_by_home(messages: [Message], roster: Roster) -> Map<Text, List<Attempt>> {
@@ -28,24 +47,76 @@ fn attempts_by_home(messages: [Message], roster: Roster) -> Map<Text, List<Attem
     }
   }
 
+  // An own address is told from an unlisted one, and what arrives at a shared one gets to each
+  // home.
+  claim every household, home in roster.homes {
+    are_attempts_at(home, result.get(household) else [], messages)
+  }
+
   var by_home = Map<Text, List<Attempt>>()
-  for message in messages {
-    addressee = roster.home_of_guardian.get(message.guardian)
-    listers = roster.homes_at(message.to)
-    if addressee is some(household) {
-      by_home.get_or_insert(household, [])
-        .push(Attempt { message, route: if listers.has(household) { :own } else { :unlisted } })
+  for at, message in messages {
+    invariant every household: Text {
+      every attempt: Attempt {
+        is_filed(by_home, household, attempt)
+          == (messages[..at].has(attempt.message) and belongs(attempt, household, roster))
+      }
     }
 
-    // Someone else's message matters to a home only if it arrived.
-    if receipt(message.reports) is none { continue }
-    for household in listers {
-      if addressee == household { continue }
-      by_home.get_or_insert(household, []).push(Attempt { message, route: :shared })
+    add_attempts(edit by_home, message, roster)
+  }
+
+  prove every message in messages {
+    if roster.home_of_guardian.get(message.guardian) is some(household) {
+      roster.homes.get(household) is some(home)
+        and route_to(home, message) is some(route)
+        and is_filed(by_home, household, Attempt { message, route })
     }
   }
 
   by_home
+}
+
+spec fn is_filed(by_home: Map<Text, List<Attempt>>, household: Text, attempt: Attempt) -> Bool {
+  by_home.get(household) is some(attempts) and attempts.has(attempt)
+}
+
+spec fn belongs(attempt: Attempt, household: Text, roster: Roster) -> Bool {
+  roster.homes.get(household) is some(home) and route_to(home, attempt.message) == attempt.route
+}
+
+fn add_attempts(edit by_home: Map<Text, List<Attempt>>, message: Message, roster: Roster) {
+  claim every household: Text {
+    every attempt: Attempt {
+      is_filed(by_home, household, attempt)
+        == (is_filed(old by_home, household, attempt)
+          or (attempt.message == message and belongs(attempt, household, roster)))
+    }
+  }
+
+  addressee = roster.home_of_guardian.get(message.guardian)
+  listers = roster.homes_at(message.to)
+  if addressee is some(household) {
+    by_home.get_or_insert(household, [])
+      .push(Attempt { message, route: if listers.has(household) { :own } else { :unlisted } })
+  }
+
+  // Someone else's message matters to a home only if it arrived.
+  if receipt(message.reports) is none { return }
+  spec before = by_home
+  for at, household in listers {
+    invariant every other: Text {
+      every attempt: Attempt {
+        is_filed(by_home, other, attempt)
+          == (is_filed(before, other, attempt)
+            or (attempt == Attempt { message, route: :shared }
+              and listers[..at].has(other)
+              and addressee != other))
+      }
+    }
+
+    if addressee == household { continue }
+    by_home.get_or_insert(household, []).push(Attempt { message, route: :shared })
+  }
 }
 
 // What the logs have to show before a home leaves the call list, however its history was built.
@@ -76,6 +147,13 @@ pub fn histories(bulletin: Bulletin, messages: [Message], roster: Roster) -> Lis
   claim every household, home in roster.homes {
     if bulletin.is_for(home) { result.any(history => history.household == household) }
   }
+
+  // A history shows its own household's record, and just the messages that bear on it.
+  claim every history in result {
+    roster.homes.get(history.household) is some(home) and identical(history.home, home)
+  }
+
+  claim every history in result { are_attempts_at(history.home, history.attempts, messages) }
 
   claim every i in 0..result.size {
     every j in 0..i { result[i].household != result[j].household }

@@ -25,6 +25,7 @@ pub spec fn Home.lists_key(self, key: Text) -> Bool {
 
 // One of the home's guardians has this phone number or email address on file, in some spelling.
 pub spec fn Home.lists(self, address: Text) -> Bool {
+  opaque
   address_key(address) is some(key) and @lists_key(key)
 }
 
