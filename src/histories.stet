@@ -2,7 +2,7 @@
 
 import ./bulletins { Bulletin }
 import ./message { Message, Version, receipt }
-import ./roster { Home, Roster }
+import ./roster { Home, Roster, school_key }
 import ./standing { Attempt, Route, Standing, standing }
 
 pub data History { household: Text, home: Home, attempts: List<Attempt>, standing: Standing }
@@ -21,7 +21,7 @@ spec fn route_to(home: Home, message: Message) -> Route? {
 }
 
 // These are all the messages that bear on the home and no others, each with its route.
-spec fn are_attempts_at(home: Home, attempts: [Attempt], messages: [Message]) -> Bool {
+pub spec fn are_attempts_at(home: Home, attempts: [Attempt], messages: [Message]) -> Bool {
   (every attempt in attempts {
     messages.has(attempt.message) and route_to(home, attempt.message) == attempt.route
   })
@@ -140,13 +140,24 @@ spec fn is_cleared_by(
     }
 }
 
-// Returns a history for each home that the bulletin concerns, in the roster's order. That includes
-// a home at none of its schools if it was sent the bulletin anyway, since it may need the
-// correction.
+// A bulletin concerns a home at none of its schools if it was sent there anyway, since that home
+// may need the correction.
+pub spec fn concerns(bulletin: Bulletin, home: Home, messages: [Message]) -> Bool {
+  (any child in home.children { bulletin.covers(school_key(child.school)) })
+    or (any message in messages { home.guardians.has(message.guardian) })
+}
+
+// Returns a history for each home that the bulletin concerns, in the roster's order.
 pub fn histories(bulletin: Bulletin, messages: [Message], roster: Roster) -> List<History> {
   claim every household, home in roster.homes {
     if bulletin.is_for(home) { result.any(history => history.household == household) }
   }
+
+  claim every household, home in roster.homes {
+    if concerns(bulletin, home, messages) { result.any(history => history.household == household) }
+  }
+
+  claim every history in result { concerns(bulletin, history.home, messages) }
 
   // A history shows its own household's record, and just the messages that bear on it.
   claim every history in result {
@@ -198,6 +209,10 @@ pub fn call_list(all: [History]) -> List<History> {
   }
 
   claim every history in result { all.has(history) }
+  claim every household: Text {
+    result.count(each => each.household == household)
+      == all.count(each => each.household == household and each.standing is not :reached(_))
+  }
 
   all.filter(history => history.standing is :missed)
     + all.filter(history => history.standing is :outdated(_))

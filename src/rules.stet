@@ -1,0 +1,120 @@
+// The rules in NOTES.md, proved of the call list. They speak only of the roster and the messages,
+// and not of routes or standings, so a slip anywhere between the two would break one.
+
+import ./bulletins { Bulletin }
+import ./histories { History, are_attempts_at, call_list, concerns, histories }
+import ./message { Message, Version, receipt }
+import ./roster { Home, Roster }
+import ./standing { is_last_word }
+
+spec fn entries(calls: [History], household: Text) -> Int {
+  calls.count(entry => entry.household == household)
+}
+
+spec fn surely_went_to(message: Message, home: Home) -> Bool {
+  home.guardians.has(message.guardian) and home.lists(message.to)
+}
+
+spec fn may_have_gone_to(message: Message, home: Home) -> Bool {
+  home.guardians.has(message.guardian) or home.lists(message.to)
+}
+
+spec fn got_current_last(home: Home, messages: [Message], current: Version) -> Bool {
+  any message in messages {
+    surely_went_to(message, home)
+      and message.version == current
+      and receipt(message.reports) is some(heard)
+      and every other in messages {
+        if may_have_gone_to(other, home)
+            and other.version != current
+            and receipt(other.reports) is some(stale) {
+          stale.at < heard.at
+        }
+      }
+  }
+}
+
+// Rules 5 and 6. A home has one entry if the bulletin concerns it and it didn't get the current
+// version last. Otherwise it has none.
+pub proof fn who_is_called(
+  bulletin: Bulletin,
+  messages: List<Message>,
+  roster: Roster,
+  household: Text,
+) {
+  spec needs_call = roster.homes.get(household) is some(home)
+    and concerns(bulletin, home, messages)
+    and not got_current_last(home, messages, bulletin.current.version)
+
+  claim entries(call_list(histories(bulletin, messages, roster)), household)
+    == if needs_call { 1 } else { 0 }
+
+  all = histories(bulletin, messages, roster)
+  if all.find_where(history => history.household == household) is some(at) {
+    reached_if_current_last(all[at], messages, bulletin.current.version)
+    prove needs_call == (all[at].standing is not :reached(_))
+    count_differs_at(
+      all,
+      at,
+      each => each.household == household and each.standing is not :reached(_),
+      _ => false,
+    )
+  } else {
+    prove not needs_call
+  }
+}
+
+// Rules 1, 2 and 4. A home is called if none of its own guardians' messages was ever reported to
+// arrive, whatever anyone else received, at a child's other home or on a shared phone.
+pub proof fn no_home_is_forgotten(
+  bulletin: Bulletin,
+  messages: List<Message>,
+  roster: Roster,
+  household: Text,
+) {
+  require roster.homes.get(household) is some(home)
+    and concerns(bulletin, home, messages)
+    and every message in messages {
+      if home.guardians.has(message.guardian) {
+        every report in message.reports {
+          report.outcome is :sent | :bounced | :voicemail_full | :no_answer | :busy
+        }
+      }
+    }
+
+  claim entries(call_list(histories(bulletin, messages, roster)), household) == 1
+
+  who_is_called(bulletin, messages, roster, household)
+}
+
+// Rule 3. A home is called if a superseded version came to one of its guardians or addresses, and
+// none of its guardians received anything later.
+pub proof fn no_home_is_left_with_old_news(
+  bulletin: Bulletin,
+  messages: List<Message>,
+  roster: Roster,
+  household: Text,
+  superseded: Message,
+) {
+  require messages.has(superseded) and superseded.version < bulletin.current.version
+  require roster.homes.get(household) is some(home)
+    and concerns(bulletin, home, messages)
+    and (home.guardians.has(superseded.guardian) or home.lists(superseded.to))
+    and receipt(superseded.reports) is some(last)
+    and every message in messages {
+      if home.guardians.has(message.guardian) and receipt(message.reports) is some(heard) {
+        heard.at <= last.at
+      }
+    }
+
+  claim entries(call_list(histories(bulletin, messages, roster)), household) == 1
+
+  who_is_called(bulletin, messages, roster, household)
+}
+
+proof fn reached_if_current_last(history: History, messages: [Message], current: Version) {
+  require are_attempts_at(history.home, history.attempts, messages)
+
+  claim (any attempt in history.attempts { is_last_word(attempt, history.attempts, current) })
+    == got_current_last(history.home, messages, current)
+}
