@@ -61,6 +61,12 @@ pub fn receipt(reports: [Report]) -> Report? {
     }
   }
 
+  claim if result is some(found) and found.outcome is :confirmed {
+    every report in reports {
+      if report.outcome is :confirmed { found.at <= report.at }
+    }
+  }
+
   // Sending, bouncing and ringing never add up to a receipt.
   claim if reports.all(r => r.outcome is :sent | :bounced | :voicemail_full | :no_answer | :busy) {
     result is none

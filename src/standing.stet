@@ -48,6 +48,16 @@ pub fn standing(attempts: [Attempt], current: Version) -> Standing {
     is_among(last, attempts) and last.attempt.message.version != current
   }
 
+  // Nothing that counts for or against the home arrived later than the message that's shown.
+  claim if result is :reached(last) | :outdated(last) {
+    every attempt in attempts {
+      if (attempt.route is :own or attempt.message.version != current)
+          and receipt(attempt.message.reports) is some(other) {
+        other.at <= last.report.at
+      }
+    }
+  }
+
   var latest_current: Receipt? = none, latest_stale: Receipt? = none, has_own = false
   for at, attempt in attempts {
     invariant if latest_stale is some(stale) {
