@@ -32,6 +32,13 @@ type Joiner {
   warnings: List<Problem> = [],
 }
 
+// The earlier warnings are kept, and any new ones are about this row.
+spec fn warns_only_at(before: [Problem], after: [Problem], place: Place) -> Bool {
+  before.is_prefix_of(after) and every i in before.size..after.size { after[i].place == place }
+}
+
+spec fn is_same_send(a: Message, b: Message) -> Bool { a == Message { ..b, reports: a.reports } }
+
 // Each bulletin's messages, and each message's reports, come back in order of time.
 pub fn read_logs(sends: Str, results: Str, roster: Roster, bulletins: Map<Text, Bulletin>) -> Logs {
   var joiner = Joiner {}
@@ -41,19 +48,48 @@ pub fn read_logs(sends: Str, results: Str, roster: Roster, bulletins: Map<Text, 
 
   sheet.each_row<ResultRow>("results.csv", results, (row, place) => joiner.add_result(row, place))
 
-  var by_bulletin = Map<Text, List<Message>>()
-  for _, send in take joiner.sends {
-    var message = send.message
-    message.reports.sort_by(report => (report.at, Int(report.outcome)))
-    message.reports.dedup()
-    by_bulletin.get_or_insert(send.bulletin, []).push(message)
+  Logs { by_bulletin: by_bulletin(take joiner.sends), warnings: joiner.warnings }
+}
+
+// These differ only in the order of their reports, or in a report that's repeated.
+spec fn is_same_message(a: Message, b: Message) -> Bool {
+  is_same_send(a, b) and every report: Report { a.reports.has(report) == b.reports.has(report) }
+}
+
+fn by_bulletin(take sends: Map<Text, Send>) -> Map<Text, List<Message>> {
+  // Every send is filed under its own bulletin, with all of its results.
+  claim every _, send in old sends {
+    result.get(send.bulletin) is some(messages)
+      and any message in messages { is_same_message(message, send.message) }
   }
 
-  for _, edit messages in by_bulletin {
+  // Nothing else is.
+  claim every bulletin, messages in result {
+    every message in messages {
+      any _, send in old sends {
+        send.bulletin == bulletin and is_same_message(message, send.message)
+      }
+    }
+  }
+
+  var filed = Map<Text, List<Message>>()
+  for _, send in take sends {
+    filed.get_or_insert(send.bulletin, []).push(with_sorted_reports(send.message))
+  }
+
+  for _, edit messages in filed {
     messages.sort_by(message => (message.sent_at, message.id[..]))
   }
 
-  Logs { by_bulletin, warnings: joiner.warnings }
+  filed
+}
+
+fn with_sorted_reports(take message: Message) -> Message {
+  claim is_same_message(result, old message)
+
+  message.reports.sort_by(report => (report.at, Int(report.outcome)))
+  message.reports.dedup()
+  message
 }
 
 fn Joiner.add_send(
@@ -63,6 +99,40 @@ fn Joiner.add_send(
   roster: Roster,
   bulletins: Map<Text, Bulletin>,
 ) {
+  // A row that isn't refused is kept as it was written, and displaces no other.
+  claim if succeeds {
+    @sends.get(row.send) is some(kept)
+      and kept.bulletin == row.bulletin
+      and kept.message.id == row.send
+      and kept.message.sent_at == sheet.read_time(row.time, place).0
+      and kept.message.version == row.version
+      and kept.message.guardian == row.guardian
+      and kept.message.channel == row.channel
+      and kept.message.to == row.to
+  }
+
+  claim every id, earlier in old @sends { @sends.get(id) == earlier }
+  claim every id, _ in @sends { id == row.send or (old @sends).has(id) }
+
+  // Being sent gives a message no result.
+  claim if not (old @sends).has(row.send) and @sends.get(row.send) is some(kept) {
+    kept.message.reports.is_empty()
+  }
+
+  // A new send gets a warning for an unknown guardian, and one if it's an unknown bulletin's first.
+  claim warns_only_at(old @warnings, @warnings, place)
+  claim if succeeds and not (old @sends).has(row.send) {
+    @warnings.size
+      == (old @warnings).size
+        + Int(not roster.home_of_guardian.has(row.guardian))
+        + Int(not bulletins.has(row.bulletin) and not (old @unknown_bulletins).has(row.bulletin))
+  }
+
+  claim every id in @unknown_bulletins {
+    (old @unknown_bulletins).has(id)
+      or (id == row.bulletin and @warnings.size > (old @warnings).size)
+  }
+
   (sent_at, _) = sheet.read_time(row.time, place)
   message = Message {
     id: row.send,
@@ -98,6 +168,26 @@ fn Joiner.add_send(
 }
 
 fn Joiner.add_result(edit self, row: ResultRow, place: Place) {
+  // A row that isn't refused is added to its send's results, or gets a warning if there's no such
+  // send.
+  claim if succeeds {
+    if (old @sends).get(row.send) is some(had) {
+      @sends.get(row.send) is some(now)
+        and now.bulletin == had.bulletin
+        and is_same_send(now.message, had.message)
+        and now.message.reports
+          == had.message.reports
+            + [Report { at: sheet.read_time(row.time, place).0, outcome: row.outcome }]
+    } else {
+      @warnings.size == (old @warnings).size + 1
+    }
+  }
+
+  claim warns_only_at(old @warnings, @warnings, place)
+  claim every other: Text {
+    other == row.send or @sends.get(other) == (old @sends).get(other)
+  }
+
   (at, _) = sheet.read_time(row.time, place)
   edit send = @sends.get(row.send) else {
     @warnings.push(place.problem("{row.send} isn't in sends.csv, so this result is left out"))
