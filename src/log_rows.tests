@@ -1,0 +1,214 @@
+// Rule 7, on generated logs: every row is kept, gets a warning at its line, or is refused there.
+
+import ./bulletins { read_bulletins }
+import ./logs { Logs, read_logs }
+import ./message { Channel, Outcome }
+import ./roster { read_roster }
+
+const announced = """
+  bulletin,version,issued,schools,text
+  snow,1,2027-01-07T09:00:00Z,all,x
+  heat,1,2027-01-07T09:00:00Z,all,y
+  """
+
+const sends_header = "send,time,bulletin,version,guardian,channel,to,note\n"
+const results_header = "send,time,result,note\n"
+
+fn joined(sends: Str, results: Str) -> Logs {
+  district = read_roster(
+    "household,name,school\nH1,Mia,Elm",
+    "guardian,household,name,phone,email\nana,H1,Ana,555-0101,",
+  )
+
+  read_logs(sends, results, district, read_bulletins(announced, district))
+}
+
+// The table in README.md.
+table results_of(channel: Channel) -> Str {
+  :text or :email => "delivered confirmed sent bounced"
+  :call           => "answered voicemail confirmed sent bounced voicemail_full no_answer busy"
+}
+
+// How a row's ignored last cell ends, and what comes before the next row.
+table Ending    | text: Str {
+  plain         | "\n"
+  windows       | "\r\n"
+  blank_line    | "\n\n"
+  two_line_note | "\"one,\ntwo\"\n"
+}
+
+type Small = Int where 0 <= it <= 7
+type Topic = snow | heat | lice | mumps  // Only the first two are in bulletins.csv.
+type Person = ana | pat                  // Only Ana is in guardians.csv.
+
+data SendLine { minute: Small, topic: Topic, person: Person, channel: Channel, ending: Ending }
+data ResultLine { send: Small, minute: Small, word: Small, ending: Ending }
+
+// A send's id is its position. Each of the repeats is the id of one that's exported again.
+data Day { sends: List<SendLine>, repeats: List<Small>, results: List<ResultLine> }
+
+// The rows of the two files, and what should become of them.
+data Written {
+  sends: List<Text> = [sends_header],
+  results: List<Text> = [results_header],
+  kept: Set<Text> = Set(),
+  warnings: List<Text> = [],
+}
+
+fn next_place(file: Str, rows: [Text]) -> Text {
+  "{file}, line {rows.sum(row => row.count("\n")) + 1}"
+}
+
+fn stamp(minute: Small) -> Text { "2027-01-07T09:0{minute}:00.000Z" }
+fn Topic.is_known(self) -> Bool { self is :snow | :heat }
+
+fn SendLine.cells(self, id: Int) -> Text {
+  "s{id},{stamp(@minute)},{@topic.name},1,{@person.name},{@channel.name},555-0101"
+}
+
+fn Written.add_sends(edit self, day: Day) {
+  for id, send in day.sends {
+    place = next_place("sends.csv", @sends)
+    @sends.push("{send.cells(id)},{send.ending.text}")
+    if send.topic.is_known() {
+      @kept.add(send.cells(id))
+    } else if not day.sends[..id].any(earlier => earlier.topic == send.topic) {
+      @warnings.push("{place}: {send.topic.name} isn't in bulletins.csv, so its sends are left out")
+    }
+
+    if send.person is :pat {
+      @warnings.push("{place}: pat isn't in guardians.csv, so this clears no home")
+    }
+  }
+
+  for id in day.repeats {
+    if day.sends.get(id) is some(send) { @sends.push("{send.cells(id)},again\n") }
+  }
+}
+
+fn Written.add_results(edit self, day: Day) {
+  for line in day.results {
+    place = next_place("results.csv", @results)
+    words = results_of(day.sends.get(line.send)?.channel else :call).words().list()
+    cells = "s{line.send},{stamp(line.minute)},{words[line.word % words.size]}"
+    @results.push("{cells},{line.ending.text}")
+
+    send = day.sends.get(line.send) else {
+      @warnings.push("{place}: s{line.send} isn't in sends.csv, so this result is left out")
+      continue
+    }
+
+    if send.topic.is_known() { @kept.add(cells) }
+    if line.minute < send.minute {
+      @warnings.push("{place}: this result is dated before s{line.send} was sent")
+    }
+  }
+}
+
+fn written(day: Day) -> Written {
+  var files = Written {}
+  files.add_sends(day)
+  files.add_results(day)
+  files
+}
+
+// Writes what was kept for the known bulletins as rows again.
+fn kept_rows(log: Logs) -> List<Text> {
+  var rows = List<Text>()
+  for topic in ["snow", "heat"] {
+    messages = log.by_bulletin.get(topic) else continue
+    for sent in messages {
+      whom = "{sent.guardian},{sent.channel.name},{sent.to}"
+      rows.push("{sent.id},{sent.sent_at},{topic},{sent.version},{whom}")
+      for report in sent.reports { rows.push("{sent.id},{report.at},{report.outcome.name}") }
+    }
+  }
+
+  rows.sorted()
+}
+
+fn refusal(sends: Str, results: Str) -> Text {
+  _ = joined(sends, results) catch problem { return "{problem}" }
+  "accepted"
+}
+
+test "every readable row is kept once, or has its warning" (day: Day) {
+  files = written(day)
+  log = joined(files.sends.join(""), files.results.join(""))
+  expect kept_rows(log) == files.kept.keys().sorted()
+  expect log.warnings.map(warning => "{warning}") == files.warnings
+}
+
+const good_send = "new,2027-01-07T09:00:00Z,snow,1,ana,text,555-0101,note\n"
+const good_result = "new,2027-01-07T09:00:00Z,sent,note\n"
+
+// Each replaces a part of a good row, if the row has that part.
+table Flaw        | part: Str  | written_as: Str {
+  no_id           | "new"      | ""
+  no_offset       | "00Z"      | "00"
+  no_such_day     | "01-07"    | "02-30"
+  too_short       | ",note"    | ""
+  too_long        | "note"     | "note,more"
+  stray_quote     | "note"     | "no\"te"
+  no_bulletin     | "snow"     | " "
+  version_zero    | ",1,"      | ",0,"
+  unknown_version | ",1,"      | ",2,"
+  no_guardian     | "ana"      | ""
+  unknown_channel | "text"     | "fax"
+  no_address      | "555-0101" | ""
+  no_result       | "sent"     | ""
+  unknown_result  | "sent"     | "queued"
+}
+
+test "an unreadable row is refused at its line, wherever it is" (day: Day, position: Small) {
+  files = written(day)
+  for flaw in Flaw.all {
+    if good_send.contains(flaw.part) {
+      var rows = copy files.sends
+      at = 1 + position % rows.size
+      rows.insert(at, good_send.replace(flaw.part, flaw.written_as))
+      expect refusal(rows.join(""), files.results.join("")).cut(':').0
+        == next_place("sends.csv", rows[..at])
+    }
+
+    if good_result.contains(flaw.part) {
+      var rows = copy files.results
+      at = 1 + position % rows.size
+      rows.insert(at, good_result.replace(flaw.part, flaw.written_as))
+      expect refusal(files.sends.join(""), rows.join("")).cut(':').0
+        == next_place("results.csv", rows[..at])
+    }
+  }
+}
+
+test "a result is accepted exactly when it suits its channel" {
+  channel = each(Channel.all)
+  outcome = each(Outcome.all)
+  expect refusal(
+    sends_header + good_send.replace("text", channel.name),
+    results_header + good_result.replace("sent", outcome.name),
+  )
+    == if results_of(channel).words().has(outcome.name) {
+      "accepted"
+    } else {
+      "results.csv, line 2: {outcome.name} isn't a result for new's channel, {channel.name}"
+    }
+}
+
+fn loses_a_row_in_silence(sends: Str, results: Str, row_count: Int) -> Bool {
+  log = joined(sends, results) catch _ { return false }
+  log.warnings.is_empty() and kept_rows(log).size < row_count
+}
+
+test "no lost or changed character makes a row vanish in silence" {
+  sends = sends_header + good_send + good_send.replace("new", "other")
+  results = results_header + good_result + good_result.replace("new", "other")
+  stray = each("", "\"", ",", "\n", "\r", " ", "#", "x", "\u{0}")
+  for at in 0..sends.size {
+    expect not loses_a_row_in_silence("{sends[..at]}{stray}{sends[at + 1..]}", results, 4)
+  }
+
+  for at in 0..results.size {
+    expect not loses_a_row_in_silence(sends, "{results[..at]}{stray}{results[at + 1..]}", 4)
+  }
+}
