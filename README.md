@@ -48,6 +48,7 @@ and other columns are ignored. A time needs its offset, as in `2027-01-07T09:30:
 | 1 | A row was refused. The message gives its file and line, and no report is printed. |
 | 2 | The command line was wrong, a file couldn't be read, or the output couldn't be written. |
 | 3 | The report was printed, with warnings about rows that don't match the other files. |
+| 141 | The report's reader stopped early, as `head` does. Any warnings are still printed. |
 
 ## What's proved
 These hold for any roster and any messages, once they've been read from the files.

@@ -34,6 +34,7 @@ type NotFound { reason: Text }
 const exit_bad_data: u8 = 1
 const exit_cant_run: u8 = 2
 const exit_with_warnings: u8 = 3
+const exit_pipe_closed: u8 = 141
 
 // Returns the whole report, so that a refused run prints no part of a list.
 fn run(options: Options) -> (Text, List<Problem>) {
@@ -80,6 +81,12 @@ fn complain(code: u8, reason: Str) -> u8 {
   io.report(code, "heard: {system.unquoted_line(reason)}")
 }
 
+fn warn(warnings: [Problem]) {
+  for warning in warnings {
+    Log.line("heard: warning: {system.unquoted_line("{warning}")}")
+  }
+}
+
 fn main() -> u8 {
   options = cli.read<Options>("heard") catch e { return cli.report(e) }
   (output, warnings) = run(options) catch e {
@@ -90,14 +97,15 @@ fn main() -> u8 {
     }
   }
 
-  io.with_stdout(add => add(output)) catch e {
+  // Unlike a buffered print, this doesn't end the program if the reader stops early, as `head`
+  // does.
+  io.write_stdout(output) catch e {
+    warn(warnings)
+    if e.reason is :closed { return exit_pipe_closed }
     return io.report(exit_cant_run, "heard: the output is incomplete: {e}")
   }
 
   // These come last, so that a long list doesn't scroll them out of sight.
-  for warning in warnings {
-    Log.line("heard: warning: {system.unquoted_line("{warning}")}")
-  }
-
+  warn(warnings)
   if warnings.is_empty() { 0 } else { exit_with_warnings }
 }

@@ -1,5 +1,5 @@
 // These tests run the real main on a simulated machine that holds the files in example/.
-import server/scenarios { CommandResult, read_file, run_command, write_file }
+import server/scenarios { CommandResult, read_file, run_command, start_command, write_file }
 
 fn with_example(scene: fn()) {
   scenarios.run(main, autostart: false, () => {
@@ -61,6 +61,17 @@ test "a row that can't be placed gets a warning, and the list is still printed" 
       stdout: expected_calls,
       stderr: "heard: warning: results.csv, line 14: s99 isn't in sends.csv, so this result is left out\n",
     }
+  })
+}
+
+test "warnings aren't lost when the reader of the list stops early" with scenarios {
+  with_example(() => {
+    append("results.csv", "s99,2027-01-07T16:20:00Z,delivered")
+    heard = start_command("calls day")
+    heard.close_output()
+    expect heard.wait_for_exit(1s) == 141
+    expect heard.stderr()
+      == "heard: warning: results.csv, line 14: s99 isn't in sends.csv, so this result is left out\n"
   })
 }
 
