@@ -1,5 +1,8 @@
-// These tests run the real main on a simulated machine that holds the files in example/.
+// These tests run the real main on a simulated machine that holds the files in example/, or those
+// of a generated district.
 import server/scenarios { CommandResult, read_file, run_command, start_command, write_file }
+import ./districts { District }
+import ./report_model { call_lines, warning_count, without_layout }
 
 fn with_example(scene: fn()) {
   scenarios.run(main, autostart: false, () => {
@@ -123,4 +126,19 @@ test "a history marks a retry, and a number that isn't on file" with scenarios {
     expect output.contains("H2: MISSED")
     expect output.contains("call 312-555-0177 (not on file)  sent as a retry (call voicemail full)")
   })
+}
+
+fn expect_model(district: District) {
+  scenarios.run(main, autostart: false, () => {
+    for (name, text) in district.files() { write_file("day/{name}", text) }
+    calls = run_command("calls day")
+    expect without_layout(calls.stdout).filter(line => not line.starts_with("Tried"))
+      == call_lines(district)
+    expect calls.stderr.count("\n") == warning_count(district)
+    expect calls.exit_code == if warning_count(district) == 0 { 0 } else { 3 }
+  })
+}
+
+test "a generated district's reports match the model" (district: District) with scenarios {
+  expect_model(district)
 }

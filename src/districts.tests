@@ -1,0 +1,153 @@
+// A small district's day, for tests to generate, and the five files that describe it. There are so
+// few homes, addresses and times that sharing and ties are common.
+
+pub type Household = h1 | h2 | h3
+pub type Pupil = mia | leo
+pub type School = elm | oak | ash
+pub type Person = ana | ben | kim | sam
+pub type Topic = snow | heat
+
+pub table Address | plain: Str       | fancy: Str {
+  landline        | "3125550101"     | "(312) 555-0101"
+  mobile          | "312-555-0102"   | "+13125550102"
+  abroad          | "+33125550102"   | "+33 1 25 55 01 02"
+  mailbox         | "a1@example.org" | "A1@Example.ORG"
+  office          | "b1@example.org" | "B1@example.org"
+}
+
+pub data Spelled { address: Address, is_fancy: Bool }
+
+pub fn Spelled.text(self) -> Text {
+  if @is_fancy { @address.fancy } else { @address.plain }
+}
+
+pub fn Spelled.is_email(self) -> Bool { @address is :mailbox | :office }
+
+// Half minutes since 09:00 UTC.
+pub type Tick = Int where 0 <= it <= 7
+
+pub table Zone | offset: Str | start: Str {
+  utc          | "+00:00"    | "2027-01-07 09:0"
+  hawaii       | "-10:00"    | "2027-01-06 23:0"
+  india        | "+05:30"    | "2027-01-07 14:3"
+}
+
+pub fn Zone.clock(self, tick: Int) -> Text { "{@start}{tick / 2}:{tick % 2 * 3}0" }
+fn Zone.stamp(self, tick: Tick) -> Text { "{@clock(tick).replace(" ", "T")}{@offset}" }
+
+// What a result is called for a text or an email, and for a call.
+pub table Word | written: Str | spoken: Str {
+  arrived      | "delivered"  | "answered"
+  left         | "delivered"  | "voicemail"
+  confirmed    | "confirmed"  | "confirmed"
+  bounced      | "bounced"    | "bounced"
+  full         | "bounced"    | "voicemail_full"
+  rang         | "sent"       | "no_answer"
+  busy         | "sent"       | "busy"
+  sent         | "sent"       | "sent"
+}
+
+pub type Number = Int where 1 <= it <= 3
+pub type Pick = Int where 0 <= it <= 5
+
+pub data Student { household: Household, name: Pupil, school: School }
+pub data Contact { person: Person, addresses: List<Spelled> }
+
+// With no schools, it's for all of them.
+pub data Issue { topic: Topic, version: Number, at: Tick, zone: Zone, schools: List<School> }
+
+pub data Send {
+  issue: Pick,
+  person: Person,
+  to: Spelled,
+  is_call: Bool,
+  at: Tick,
+  zone: Zone,
+  results: List<(Tick, Word)>,
+}
+
+pub fn Send.channel(self) -> Text {
+  if @to.is_email() { "email" } else if @is_call { "call" } else { "text" }
+}
+
+pub fn Send.word(self, word: Word) -> Text {
+  if @channel() == "call" { word.spoken } else { word.written }
+}
+
+pub type Students = List<Student> where it.size >= 1
+pub type Issues = List<Issue> where it.size >= 1
+pub type Sends = List<Send> where it.size <= 20
+
+// A person with no contact row isn't in guardians.csv. A send's id comes from its position.
+pub data District {
+  students: Students,
+  household_of_person: [Household; 4],
+  contacts: List<Contact>,
+  drafts: Issues,
+  sends: Sends,
+}
+
+pub fn send_id(position: Int) -> Text { "s{position}" }
+
+// The drafts without what the program refuses: a repeated version, or a school with no students.
+pub fn District.issues(self) -> List<Issue> {
+  var issues = List<Issue>()
+  for draft in @drafts {
+    if issues.any(issue => issue.topic == draft.topic and issue.version == draft.version) {
+      continue
+    }
+
+    schools = draft.schools.filter(school => @students.any(student => student.school == school))
+    issues.push(Issue { ..draft, schools })
+  }
+
+  issues
+}
+
+pub fn District.issue_of(self, send: Send) -> Issue {
+  issues = @issues()
+  issues[send.issue % issues.size]
+}
+
+// Returns each file's name and text.
+pub fn District.files(self) -> List<(Text, Text)> {
+  var students = "household,name,school\n"
+  for student in @students {
+    students.add("{student.household.name},{student.name.name},{student.school.name}\n")
+  }
+
+  var guardians = "guardian,household,name,phone,email\n"
+  for contact in @contacts {
+    id = contact.person.name
+    household = @household_of_person[Int(contact.person)].name
+    phones = contact.addresses.filter(each => not each.is_email()).map(each => each.text())
+    emails = contact.addresses.filter(each => each.is_email()).map(each => each.text())
+    guardians.add("{id},{household},{id.upper_ascii()},{phones.join("; ")},{emails.join(";")}\n")
+  }
+
+  var bulletins = "bulletin,version,issued,schools,text\n"
+  for issue in @issues() {
+    names = issue.schools.map(school => school.name.upper_ascii()).join("; ")
+    bulletins.add("{issue.topic.name},{issue.version},{issue.zone.stamp(issue.at)},")
+    bulletins.add("{if names.is_empty() { "all" } else { names }},News {issue.version}\n")
+  }
+
+  var sends = "send,time,bulletin,version,guardian,channel,to\n", results = "send,time,result\n"
+  for position, send in @sends {
+    id = send_id(position)
+    issue = @issue_of(send)
+    sends.add("{id},{issue.zone.stamp(send.at)},{issue.topic.name},{issue.version},")
+    sends.add("{send.person.name},{send.channel()},{send.to.text()}\n")
+    for (at, word) in send.results {
+      results.add("{id},{send.zone.stamp(at)},{send.word(word)}\n")
+    }
+  }
+
+  [
+    ("students.csv", students),
+    ("guardians.csv", guardians),
+    ("bulletins.csv", bulletins),
+    ("sends.csv", sends),
+    ("results.csv", results),
+  ]
+}
