@@ -39,6 +39,7 @@ SPEC.md leaves these open. Each has the answer that the program gives today.
   school names match in any case. Ids have to match exactly.
 - A send is a fallback if that guardian hadn't yet received that version, and an earlier message of
   it had failed or had gone a minute without arriving. On the same channel it's called a retry.
+  Only the results dated up to the send count for this.
 - A home's history shows someone else's message to a shared address only if it arrived, and doesn't
   name them.
 - The call list has missed homes first, and then outdated ones, each in the order of students.csv.

@@ -32,11 +32,7 @@ pub fn trails(attempts: [Attempt]) -> List<Trail> {
 }
 
 fn Trail.cause_at(self, now: Moment) -> Cause? {
-  has_heard = @steps.any(step => {
-    receipt(step.attempt.message.reports) is some(heard) and heard.at <= now
-  })
-
-  if has_heard { return none }
+  if @steps.any(step => had_arrived(step.attempt.message, now)) { return none }
 
   for step in reverse @steps {
     earlier = step.attempt.message
@@ -47,6 +43,11 @@ fn Trail.cause_at(self, now: Moment) -> Cause? {
   }
 
   none
+}
+
+// Later results are left out, since a second delivery would move the receipt past `now`.
+fn had_arrived(message: Message, now: Moment) -> Bool {
+  receipt(message.reports.filter(report => report.at <= now)) is not none
 }
 
 table is_failure(outcome: Outcome) -> Bool {

@@ -48,6 +48,12 @@ test "a message to someone who has heard isn't a fallback" {
   expect causes(attempts) == [none, none, none]
 }
 
+test "a later result doesn't make a fallback of a message to someone who had heard" {
+  (first, later): (Outcome, Outcome) =
+    each((:delivered, :delivered), (:confirmed, :delivered), (:delivered, :bounced))
+  expect causes([sent(0, :text, [(5, first), (900, later)]), sent(99, :call, [])]) == [none, none]
+}
+
 test "each version and each guardian has its own trail" {
   attempts = [
     sent(0, :text, [(2, :bounced)]),
