@@ -23,8 +23,10 @@ pub fn Spelled.text(self) -> Text {
 
 pub fn Spelled.is_email(self) -> Bool { @address is :mailbox | :office }
 
+pub const last_tick = 7
+
 // Half minutes since 09:00 UTC.
-pub type Tick = Int where 0 <= it <= 7
+pub type Tick = Int where 0 <= it <= last_tick
 
 pub table Zone | offset: Str | start: Str {
   utc          | "+00:00"    | "2027-01-07 09:0"

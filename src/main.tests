@@ -2,7 +2,7 @@
 // of a generated district.
 import server/scenarios { CommandResult, read_file, run_command, start_command, write_file }
 import ./districts { District }
-import ./report_model { call_lines, warning_count, without_layout }
+import ./report_model { call_lines, history_lines, warning_count, without_layout }
 
 fn with_example(scene: fn()) {
   scenarios.run(main, autostart: false, () => {
@@ -128,17 +128,16 @@ test "a history marks a retry, and a number that isn't on file" with scenarios {
   })
 }
 
-fn expect_model(district: District) {
+test "a generated district's reports match the model" (district: District) with scenarios {
   scenarios.run(main, autostart: false, () => {
     for (name, text) in district.files() { write_file("day/{name}", text) }
     calls = run_command("calls day")
-    expect without_layout(calls.stdout).filter(line => not line.starts_with("Tried"))
-      == call_lines(district)
+    expect without_layout(calls.stdout) == call_lines(district)
     expect calls.stderr.count("\n") == warning_count(district)
     expect calls.exit_code == if warning_count(district) == 0 { 0 } else { 3 }
-  })
-}
 
-test "a generated district's reports match the model" (district: District) with scenarios {
-  expect_model(district)
+    history = run_command("history day")
+    expect without_layout(history.stdout) == history_lines(district)
+    expect history.stderr == calls.stderr and history.exit_code == calls.exit_code
+  })
 }

@@ -1,25 +1,51 @@
 // A slow model of what the program prints for a district, by the rules in SPEC.md and NOTES.md. It
 // calls nothing of the program's, and replays the morning a tick at a time.
 
-import ./districts { Contact, District, Household, Issue, Send, Topic, Zone, send_id }
+import ./districts { Contact, District, Household, Issue, Send, Topic, Zone, last_tick, send_id }
 
-fn words_at(send: Send, tick: Int) -> List<Text> {
-  send.results.filter(result => result.0 == tick).map(result => send.word(result.1))
+// Results of one instant are shown in this order.
+table Logged     | label: Str                 | is_failure: Bool {
+  sent           | "accepted by the provider" | false
+  delivered      | "delivered"                | false
+  bounced        | "bounced"                  | true
+  answered       | "answered"                 | false
+  voicemail      | "voicemail left"           | false
+  voicemail_full | "voicemail full"           | true
+  no_answer      | "no answer"                | true
+  busy           | "busy"                     | true
+  confirmed      | "confirmed"                | false
 }
 
-// When and how a message was received.
-fn arrival(send: Send) -> (Int, Text)? {
+fn results_at(send: Send, tick: Int) -> List<Logged> {
+  words = send.results.filter(result => result.0 == tick).map(result => send.word(result.1))
+  Logged.all.filter(each => words.has(each.name))
+}
+
+// When and how a message was received, going by its results up to a time.
+fn arrival(send: Send, until: Int = last_tick) -> (Int, Text)? {
   var arrived: (Int, Text)? = none, confirmed: (Int, Text)? = none
-  for tick in 0..=7 {
-    words = words_at(send, tick)
-    if words.has("delivered") { arrived = (tick, "delivered") }
-    if words.has("voicemail") { arrived = (tick, "voicemail left") }
-    if words.has("answered") { arrived = (tick, "answered") }
-    if words.has("bounced") and send.channel() != "call" { arrived = none }
-    if words.has("confirmed") and confirmed is none { confirmed = (tick, "confirmed") }
+  for tick in 0..=until {
+    results = results_at(send, tick)
+    if results.first_where(each => each is :delivered | :answered | :voicemail) is some(how) {
+      arrived = (tick, how.label)
+    }
+
+    if results.has(:bounced) and send.channel() != "call" { arrived = none }
+    if results.has(:confirmed) and confirmed is none { confirmed = (tick, "confirmed") }
   }
 
   arrived else confirmed
+}
+
+fn last_failure(send: Send, until: Int = last_tick) -> Text? {
+  var last: Text? = none
+  for tick in 0..=until {
+    for each in results_at(send, tick) {
+      if each.is_failure { last = each.label }
+    }
+  }
+
+  last
 }
 
 // A message as one home sees it.
@@ -53,7 +79,7 @@ fn seen_by(district: District, topic: Topic, home: Household) -> List<Seen> {
 
 fn verdict(seen: [Seen], current: Issue) -> Text {
   var has_heard = false, latest = ""
-  for tick in 0..=7 {
+  for tick in 0..=last_tick {
     now = seen.filter(each => arrival(each.send) is some((at, _)) and at == tick)
     certain = now.filter(each => each.is_to_guardian and each.is_on_file)
     if not certain.is_empty() { has_heard = true }
@@ -89,6 +115,80 @@ fn member_lines(district: District, home: Household) -> List<Text> {
     shown += listed.filter(each => each.is_email()).map(each => each.text())
     name = contact.person.name.upper_ascii()
     _ = lines.push_unique("Guardian {name}: {Set.of(shown).keys().join(", ")}")
+  }
+
+  lines
+}
+
+// The messages of each version to each person, in the order that they were sent.
+fn chains(seen: [Seen]) -> List<List<Seen>> {
+  seen.group_by(each => (each.version, each.send.person)).values()
+}
+
+// The message that the one at this position stands in for.
+fn fell_back_from(chain: [Seen], position: Int) -> Send? {
+  now = chain[position].send.at
+  earlier = chain[..position].map(each => each.send)
+  if not chain[position].is_to_guardian { return none }
+  if earlier.any(send => arrival(send, now) is not none) { return none }
+  earlier.last_where(send => last_failure(send, now) is not none or now - send.at >= 2)
+}
+
+fn Seen.whom(self) -> Text {
+  if @is_to_guardian { @send.person.name.upper_ascii() } else { "someone else" }
+}
+
+fn Seen.address(self) -> Text {
+  mark = if not @is_to_guardian { " (shared)" } else if @is_on_file { "" } else { " (not on file)" }
+  "{@send.to.text()}{mark}"
+}
+
+fn Seen.summary(self) -> Text {
+  ending: Text = if @send.results.any(result => result.1 is :confirmed) {
+    "confirmed"
+  } else if arrival(@send) is some((_, how)) {
+    how
+  } else {
+    last_failure(@send) else "got no result"
+  }
+
+  place = if @is_to_guardian and @is_on_file { "" } else { " at {@address()}" }
+  "{@send.channel()} {ending}{place}"
+}
+
+fn tried_lines(seen: [Seen]) -> List<Text> {
+  if seen.is_empty() { return ["Tried nothing was sent"] }
+  chains(seen).map(chain => {
+    var line = "Tried v{chain[0].version} to {chain[0].whom()}: {chain[0].summary()}"
+    for position in 1..chain.size {
+      line.add(if fell_back_from(chain, position) is none { ", " } else { " -> " })
+      line.add(chain[position].summary())
+    }
+
+    line
+  })
+}
+
+fn sending_words(chain: [Seen], position: Int) -> Text {
+  cause = fell_back_from(chain, position) else return "sent"
+  send = chain[position].send
+  kind = if cause.channel() == send.channel() { "retry" } else { "fallback" }
+  "sent as a {kind} ({cause.channel()} {last_failure(cause, send.at) else "got no result"})"
+}
+
+fn timeline_lines(seen: [Seen], zone: Zone) -> List<Text> {
+  if seen.is_empty() { return ["Nothing was sent."] }
+
+  var lines = List<Text>()
+  for tick in 0..=last_tick {
+    for chain in chains(seen) {
+      for position, each in chain {
+        start = "{zone.clock(tick)} v{each.version} {each.id} {each.whom()}"
+          + " {each.send.channel()} {each.address()}"
+        if each.send.at == tick { lines.push("{start} {sending_words(chain, position)}") }
+        for result in results_at(each.send, tick) { lines.push("{start} {result.label}") }
+      }
+    }
   }
 
   lines
@@ -149,7 +249,21 @@ pub fn call_lines(district: District) -> List<Text> {
     if to_call.is_empty() { lines.push("There's nobody to call.") }
     for entry in to_call {
       lines.push("{entry.home.name}: {entry.verdict}")
-      lines += member_lines(district, entry.home)
+      lines += member_lines(district, entry.home) + tried_lines(entry.seen)
+    }
+  }
+
+  lines
+}
+
+pub fn history_lines(district: District) -> List<Text> {
+  var lines = List<Text>()
+  for current in current_issues(district) {
+    all = entries(district, current)
+    lines += heading_lines(current, all)
+    for entry in all {
+      lines.push("{entry.home.name}: {entry.verdict}")
+      lines += member_lines(district, entry.home) + timeline_lines(entry.seen, current.zone)
     }
   }
 
