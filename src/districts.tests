@@ -1,6 +1,8 @@
 // A small district's day, for tests to generate, and the five files that describe it. There are so
 // few homes, addresses and times that sharing and ties are common.
 
+import random
+
 pub type Household = h1 | h2 | h3
 pub type Pupil = mia | leo
 pub type School = elm | oak | ash
@@ -152,4 +154,53 @@ pub fn District.files(self) -> List<(Text, Text)> {
     ("sends.csv", sends),
     ("results.csv", results),
   ]
+}
+
+fn one_of<T: Copy + Owned>(edit rng: random.Rng, choices: [T]) -> T {
+  choices[rng.below(choices.size)]
+}
+
+fn any_address(edit rng: random.Rng) -> Spelled {
+  Spelled { address: one_of(edit rng, Address.all), is_fancy: rng.below(2) == 0 }
+}
+
+// A generated District seldom has several messages to one guardian at an address on file. In this
+// one, most messages are like that.
+pub fn busy_district(seed: u64) -> District {
+  var rng = random.new(seed)
+  students = Household.all.map(household => Student { household, name: :mia, school: :elm })
+  household_of_person: [Household; 4] = [:h1, :h2, one_of(edit rng, Household.all), :h3]
+  contacts = [Person.ana, :ben, :kim].map(person => {
+    Contact { person, addresses: [any_address(edit rng), any_address(edit rng)] }
+  })
+
+  drafts = [2, 3, 1].map(version => Issue {
+    topic: :snow,
+    version,
+    at: 0,
+    zone: one_of(edit rng, Zone.all),
+    schools: [],
+  })
+
+  sends = List.filled_by(5 + rng.below(16), _ => {
+    contact = one_of(edit rng, contacts)
+    Send {
+      issue: rng.below(3),
+      person: if rng.below(10) == 0 { :sam } else { contact.person },
+      to: if rng.below(5) == 0 {
+        any_address(edit rng)
+      } else {
+        one_of(edit rng, contact.addresses)
+      },
+      is_call: rng.below(2) == 0,
+      at: rng.below(last_tick),
+      zone: one_of(edit rng, Zone.all),
+      results: List.filled_by(
+        rng.below(4),
+        _ => (rng.below(last_tick + 1), one_of(edit rng, Word.all)),
+      ),
+    }
+  })
+
+  District { students, household_of_person, contacts, drafts, sends }
 }

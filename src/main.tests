@@ -1,7 +1,7 @@
 // These tests run the real main on a simulated machine that holds the files in example/, or those
 // of a generated district.
 import server/scenarios { CommandResult, read_file, run_command, start_command, write_file }
-import ./districts { District }
+import ./districts { District, busy_district }
 import ./report_model { call_lines, history_lines, warning_count, without_layout }
 
 fn with_example(scene: fn()) {
@@ -128,7 +128,7 @@ test "a history marks a retry, and a number that isn't on file" with scenarios {
   })
 }
 
-test "a generated district's reports match the model" (district: District) with scenarios {
+fn expect_model(district: District) {
   scenarios.run(main, autostart: false, () => {
     for (name, text) in district.files() { write_file("day/{name}", text) }
     calls = run_command("calls day")
@@ -140,4 +140,12 @@ test "a generated district's reports match the model" (district: District) with 
     expect without_layout(history.stdout) == history_lines(district)
     expect history.stderr == calls.stderr and history.exit_code == calls.exit_code
   })
+}
+
+test "a generated district's reports match the model" (district: District) with scenarios {
+  expect_model(district)
+}
+
+test "a generated busy day's reports match the model" (seed: u64) with scenarios {
+  expect_model(busy_district(seed))
 }
