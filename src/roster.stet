@@ -103,6 +103,18 @@ fn Roster.add_guardian(edit self, row: GuardianRow, place: sheet.Place) {
     }
   }
 
+  // The row's addresses go on file in its own home, and nothing else does anywhere.
+  claim if succeeds {
+    every key: Text {
+      every household: Text {
+        is_indexed(@homes_at_address, key, household)
+          == (is_indexed(old @homes_at_address, key, household)
+            or (household == row.household
+              and (has_key(sheet.items(row.phone), key) or has_key(sheet.items(row.email), key))))
+      }
+    }
+  }
+
   if @home_of_guardian.get(row.guardian) is some(other) and other != row.household {
     fail place.problem("guardian {row.guardian} is already in household {other}")
   }
