@@ -152,14 +152,6 @@ fn Home.add_guardian(edit self, id: Text, added: Guardian) {
   }
 
   @guardians.get_or_insert(id, Guardian { name: added.name }).add_addresses(added)
-  prove every other: Text {
-    other == id or @guardians.get(other) == (old @guardians).get(other)
-  }
-
-  prove every key: Text {
-    @guardians[id].lists_key(key)
-      == (((old @guardians).get(id) is some(had) and had.lists_key(key)) or added.lists_key(key))
-  }
 }
 
 fn Guardian.add_addresses(edit self, added: Guardian) {

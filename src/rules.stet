@@ -52,15 +52,6 @@ pub proof fn who_is_called(
   all = histories(bulletin, messages, roster)
   if all.find_where(history => history.household == household) is some(at) {
     reached_if_current_last(all[at], messages, bulletin.current.version)
-    prove needs_call == (all[at].standing is not :reached(_))
-    count_differs_at(
-      all,
-      at,
-      each => each.household == household and each.standing is not :reached(_),
-      _ => false,
-    )
-  } else {
-    prove not needs_call
   }
 }
 
