@@ -14,6 +14,9 @@ SPEC.md leaves these open. Each has the answer that the program gives today.
   delivery. A confirmation dates a message only if the log has no delivery for it.
 - **Can a correction apply to some of a bulletin's schools?** No. A version replaces the whole
   bulletin, for every school that any version named. News that differs by school is two bulletins.
+- **Can a roster's phone have an extension, or two numbers without a `;`?** Not usefully. All of its
+  digits make one number, so `312-555-0104 x12` doesn't match a call to `312-555-0104`, and there's no
+  warning. Such a call can't clear that home, and someone else's old version there can't outdate it.
 
 ## Rules that must always hold
 1. A message that was merely sent never counts as received.
@@ -49,6 +52,7 @@ SPEC.md leaves these open. Each has the answer that the program gives today.
 - A repeated row in sends.csv or results.csv counts once.
 - These get a warning: a result for an unknown send, a result dated before its send (which still
   counts), a send to an unknown guardian, and the first send of an unknown bulletin.
+- A row whose cells are all blank is skipped.
 - These are refused: two different sends with one id, a version that's listed twice, a send of a
   version that bulletins.csv lacks, a school that no student attends, a result that doesn't suit its
   channel, and a file of students or bulletins with no rows.

@@ -51,22 +51,49 @@ and other columns are ignored. A time needs its offset, as in `2027-01-07T09:30:
 | 141 | The report's reader stopped early, as `head` does. Any warnings are still printed. |
 
 ## What's proved
-These hold for any roster and any messages, once they've been read from the files.
+These hold for any roster, bulletin and messages, once they've been read from the files.
 
 - A message counts as received exactly when its results show it, by the table above. Being sent is
-  never enough.
-- A home counts as reached only if one of its own guardians received the current version, later than
-  any of its guardians received another version. So a message to a child's other home never clears it.
-- Given the messages that were matched to a home, it is reached exactly when one to its own guardian,
-  at an address on file, brought the current version after every other version that arrived.
-- Each home that a bulletin is for has exactly one history, however many children it has. The call
-  list has each history that isn't reached, once, and no others.
+  never enough. It's dated by its latest delivery, or else by its first confirmation.
+- A bulletin concerns a home exactly when a child there attends one of its schools, or a guardian
+  there was sent it. Each such home has one history, with its own children and guardians.
+- A history has every message to the home's guardians, every message to someone else that arrived at
+  an address that the home lists, and no others. Each is rightly marked as the home's own, not on
+  file, or shared.
+- A home that the bulletin concerns is left off the call list exactly when one of its guardians
+  received the current version at an address on file, later than any other version came to any of
+  its guardians or addresses. Otherwise it has exactly one entry, and no other home has any.
+- So a home whose guardians received nothing is called, whatever a child's other home received. So is
+  one that got an old version last, even on a shared phone. src/rules.stet states these.
+- A home is MISSED exactly when none of its guardians received anything at an address on file. For
+  any other home, the receipt that's chosen to be shown is the latest that counts for or against it.
+- A guardian has one home. Looking up a guardian or an address finds just the homes that list it.
+  Phone numbers match by their digits, without the 1 that begins an 11-digit number.
+
+These hold of each row, once it's been split into cells and decoded.
+
+- A student's row adds that child to that home alone. A guardian's row puts just its own addresses
+  on file, and is refused only if the guardian already has another home.
+- A bulletin's row, unless it's refused, adds just the schools that it names, and leaves the highest
+  version current.
+- A send or a result, unless it's refused, is kept as it was written and displaces no other, except
+  that a result for an unknown send gets a warning instead. A new send to an unknown guardian gets a
+  warning too, as does an unknown bulletin's first. Each send ends up under its own bulletin, with
+  all of its own results and no others.
 
 ## What's only tested
-Reading and joining the files, their warnings, deciding which homes a bulletin is for, matching phone
-numbers and emails (and so finding the ones that are shared or not on file), dating a message that
-has only confirmations, linking fallbacks, and the printed text. The printed call list is compared
-with an independent model on generated logs.
+- Splitting the files into rows, cells and lists, handing each row on, and reading times.
+- Which rows of bulletins.csv, sends.csv and results.csv are refused, and the warning for a result
+  that's dated before its send.
+- That emails and school names match in any case. The proofs take Unicode's folding as it comes.
+- Giving each bulletin its messages, the order of entries and events, that a history shows a message
+  only once, and linking fallbacks.
+- All printed text, including the warnings, and the exit codes.
+
+Both commands are run on generated districts, with their own rosters, bulletins, versions, phones,
+emails and time zones, and every line of each report is compared with an independent model
+(src/report_model.tests). Generated and damaged logs check that each row is kept, warned of or
+refused at its line (src/log_rows.tests).
 
 The program only reads the folder that it's given, which is enforced as it runs. A day with 200,000
 homes and 600,000 sends takes about 3 seconds and 1.3 GB of memory.
