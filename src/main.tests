@@ -67,6 +67,19 @@ test "a row that can't be placed gets a warning, and the list is still printed" 
   })
 }
 
+test "two numbers without a ; get a warning, since they hide an old version" with scenarios {
+  with_example(() => {
+    append("guardians.csv", "G7,H4,Sami Haddad,\"312-555-0107, 312-555-0103\",")
+    append("sends.csv", "s12,2027-01-07T09:01:00-06:00,early-close,1,G4,text,+13125550103")
+    append("results.csv", "s12,2027-01-07T10:30:00-06:00,delivered")
+    calls = run_command("calls day")
+    expect calls.exit_code == 3
+    expect calls.stderr
+      == "heard: warning: guardians.csv, line 8: 312-555-0107, 312-555-0103 isn't just one phone"
+        + " number or email address, so messages may not be matched to it\n"
+  })
+}
+
 test "warnings aren't lost when the reader of the list stops early" with scenarios {
   with_example(() => {
     append("results.csv", "s99,2027-01-07T16:20:00Z,delivered")
