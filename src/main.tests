@@ -1,7 +1,7 @@
 // These tests run the real main on a simulated machine that holds the files in example/, or those
 // of a generated district.
 import server/scenarios { CommandResult, read_file, run_command, start_command, write_file }
-import ./districts { District, busy_district }
+import ./districts { District, Spelled, busy_district }
 import ./report_model { call_lines, history_lines, warning_count, without_layout }
 
 fn with_example(scene: fn()) {
@@ -138,6 +138,68 @@ test "a history marks a retry, and a number that isn't on file" with scenarios {
     output = run_command("history day --household H2").stdout
     expect output.contains("H2: MISSED")
     expect output.contains("call 312-555-0177 (not on file)  sent as a retry (call voicemail full)")
+  })
+}
+
+// What people and exports write around an address.
+table Wrapping | before: Str | after: Str {
+  label        | "cell: "    | ""
+  remark       | ""          | " (work)"
+  numbered     | ""          | " (line 2)"
+  extension    | ""          | " x12"
+  spelled_out  | ""          | " Ext. 4"
+  pause        | ""          | ",,4"
+  pound        | ""          | "#4"
+  named        | "Kim <"     | ">"
+  link         | "mailto:"   | ""
+}
+
+table Separator | text: Str {
+  semicolon     | ";"
+  comma         | ","
+  slash         | "/"
+  word          | " or "
+  space         | " "
+  line_break    | "\n"
+}
+
+type Addition = around(Wrapping) | before(Spelled, Separator) | after(Spelled, Separator)
+
+fn with_additions(address: Spelled, additions: [Addition]) -> Text {
+  var cell = address.text()
+  for addition in additions {
+    cell = match addition {
+      :around(wrapping) => "{wrapping.before}{cell}{wrapping.after}"
+      :before(other, separator) => "{other.text()}{separator.text}{cell}"
+      :after(other, separator) => "{cell}{separator.text}{other.text()}"
+    }
+  }
+
+  cell
+}
+
+test "an old version at a home's address outdates it, or the row that hides this gets a warning" (
+  address: Spelled,
+  additions: List<Addition>,
+  is_in_roster: Bool,
+) with scenarios {
+  (cell, plain) = ("\"{with_additions(address, additions)}\"", address.address.plain)
+  (listed, dialed) = if is_in_roster { (cell, plain) } else { (plain, cell) }
+  (columns, channel) = if address.is_email() {
+    (",{listed}", "email")
+  } else {
+    ("{listed},", "text")
+  }
+
+  place = if is_in_roster { "guardians.csv, line 8:" } else { "sends.csv, line 13:" }
+  with_example(() => {
+    append("guardians.csv", "G7,H4,Sami Haddad,{columns}")
+    append("sends.csv", "s12,2027-01-07T09:01:00-06:00,early-close,1,G4,{channel},{dialed}")
+    append("results.csv", "s12,2027-01-07T10:30:00-06:00,delivered")
+    calls = run_command("calls day")
+    expect calls.stdout.contains("H4: OUTDATED")
+      or (calls.exit_code == 3 and calls.stderr.contains(place))
+    if additions.is_empty() { expect calls.exit_code == 0 }
   })
 }
 
