@@ -14,9 +14,9 @@ SPEC.md leaves these open. Each has the answer that the program gives today.
   delivery. A confirmation dates a message only if the log has no delivery for it.
 - **Can a correction apply to some of a bulletin's schools?** No. A version replaces the whole
   bulletin, for every school that any version named. News that differs by school is two bulletins.
-- **Can a roster's phone have an extension, or two numbers without a `;`?** Not usefully. All of its
-  digits make one number, so `312-555-0104 x12` doesn't match a call to `312-555-0104`, and there's no
-  warning. Such a call can't clear that home, and someone else's old version there can't outdate it.
+- **Does a call to a main number reach a guardian who's at an extension of it?** No.
+  `312-555-0104 x12` doesn't match a call to `312-555-0104`, so that call can't clear the home, and
+  someone else's old version there can't outdate it. The row gets a warning.
 
 ## Rules that must always hold
 1. A message that was merely sent never counts as received.
@@ -52,6 +52,9 @@ SPEC.md leaves these open. Each has the answer that the program gives today.
 - A repeated row in sends.csv or results.csv counts once.
 - These get a warning: a result for an unknown send, a result dated before its send (which still
   counts), a send to an unknown guardian, and the first send of an unknown bulletin.
+- So does a phone or an email, in guardians.csv or sends.csv, that isn't just one address: two
+  without a `;`, an extension, `Kim <kim@example.org>`, or too many digits for a North American
+  number with no `+` or 0 in front. It's still matched as it's written.
 - A row whose cells are all blank is skipped.
 - These are refused: two different sends with one id, a version that's listed twice, a send of a
   version that bulletins.csv lacks, a school that no student attends, a result that doesn't suit its

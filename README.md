@@ -47,7 +47,7 @@ and other columns are ignored. A time needs its offset, as in `2027-01-07T09:30:
 | 0 | The report was printed. |
 | 1 | A row was refused. The message gives its file and line, and no report is printed. |
 | 2 | The command line was wrong, a file couldn't be read, or the output couldn't be written. |
-| 3 | The report was printed, with warnings about rows that don't match the other files. |
+| 3 | The report was printed, with warnings about rows that don't match the other files, or that have an unclear phone or email. |
 | 141 | The report's reader stopped early, as `head` does. Any warnings are still printed. |
 
 ## What's proved
@@ -83,8 +83,8 @@ These hold of each row, once it's been split into cells and decoded.
 
 ## What's only tested
 - Splitting the files into rows, cells and lists, handing each row on, and reading times.
-- Which rows of bulletins.csv, sends.csv and results.csv are refused, and the warning for a result
-  that's dated before its send.
+- Which rows of bulletins.csv, sends.csv and results.csv are refused, and the warnings for a result
+  that's dated before its send and for an unclear phone or email.
 - That emails and school names match in any case. The proofs take Unicode's folding as it comes.
 - Giving each bulletin its messages, the order of entries and events, that a history shows a message
   only once, and linking fallbacks.

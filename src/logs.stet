@@ -3,7 +3,7 @@
 import csv
 import ./bulletins { Bulletin }
 import ./message { Channel, Message, Outcome, Report, Version }
-import ./roster { Roster }
+import ./roster { Roster, address_warning }
 import ./sheet { Filled, Place, Problem }
 
 // A warning is about a row that makes sense alone but doesn't match the other files, as when a
@@ -119,12 +119,14 @@ fn Joiner.add_send(
     kept.message.reports.is_empty()
   }
 
-  // A new send gets a warning for an unknown guardian, and one if it's an unknown bulletin's first.
+  // A new send gets a warning for an unknown guardian, one for a doubtful address, and one if it's
+  // an unknown bulletin's first.
   claim warns_only_at(old @warnings, @warnings, place)
   claim if succeeds and not (old @sends).has(row.send) {
     @warnings.size
       == (old @warnings).size
         + Int(not roster.home_of_guardian.has(row.guardian))
+        + Int(address_warning(row.to, place) is not none)
         + Int(not bulletins.has(row.bulletin) and not (old @unknown_bulletins).has(row.bulletin))
   }
 
@@ -163,6 +165,8 @@ fn Joiner.add_send(
   if not roster.home_of_guardian.has(row.guardian) {
     @warnings.push(place.problem("{row.guardian} isn't in guardians.csv, so this clears no home"))
   }
+
+  if address_warning(row.to, place) is some(warning) { @warnings.push(warning) }
 
   @sends[row.send] = send
 }

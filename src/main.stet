@@ -74,7 +74,7 @@ fn run(options: Options) -> (Text, List<Problem>) {
     })
   }
 
-  (sections.join("\n\n"), log.warnings)
+  (sections.join("\n\n"), district.warnings + log.warnings)
 }
 
 fn complain(code: u8, reason: Str) -> u8 {

@@ -2,7 +2,7 @@
 
 import csv
 import unicode
-import ./sheet { Filled }
+import ./sheet { Filled, Problem }
 
 pub data Child { name: Text, school: Text }
 pub data Guardian { name: Text, phones: List<Text> = [], emails: List<Text> = [] }
@@ -32,6 +32,7 @@ pub spec fn Home.lists(self, address: Text) -> Bool {
 pub type Roster {
   pub readonly homes: Map<Text, Home> = Map(),
   pub readonly home_of_guardian: Map<Text, Text> = Map(),
+  pub readonly warnings: List<Problem> = [],
   homes_at_address: Map<Text, Set<Text>> = Map(),
   school_keys: Set<Text> = Set(),
 }
@@ -138,6 +139,7 @@ fn Roster.add_guardian(edit self, row: GuardianRow, place: sheet.Place) {
 
   index_addresses(edit @homes_at_address, added.phones, row.household)
   index_addresses(edit @homes_at_address, added.emails, row.household)
+  @warnings += (added.phones + added.emails).filter_map(address => address_warning(address, place))
 }
 
 // A further row for a guardian adds to their phones and emails.
@@ -220,4 +222,32 @@ pub fn address_key(address: Str) -> Text? {
 
   if digits.is_empty() { return none }
   if digits.size == 11 and digits.starts_with("1") { digits[1..] } else { digits }
+}
+
+// Whatever else is written with an address becomes part of its key, which then matches nothing. So
+// an old version could arrive there without leaving the home outdated.
+pub fn address_warning(address: Str, place: sheet.Place) -> Problem? {
+  key = try address_key(address)
+  is_one = if key.has('@') { is_one_email(key) } else { is_one_phone(address, key) }
+  if is_one { return none }
+  place.problem(
+    "{address} isn't just one phone number or email address, so messages may not be matched to it"
+  )
+}
+
+const around_emails = ascii_set(" \t\r\n<>()[],:;/#\"")
+
+fn is_one_email(key: Str) -> Bool { key.count("@") == 1 and key.find_in(around_emails) is none }
+
+// A North American number has ten digits after its 1, and no number has more than fifteen.
+fn is_one_phone(address: Str, key: Str) -> Bool {
+  is_from_abroad = (address.has('+') or key.starts_with("0")) and not key.starts_with("1")
+  key.size <= (if is_from_abroad { 15 } else { 10 }) and not has_extension(address)
+}
+
+// A digit follows a word, a comma or a # that came after the first digit.
+fn has_extension(phone: Str) -> Bool {
+  first = phone.bytes.find_where(byte => byte.is_digit()) else return false
+  mark = phone.bytes[first..].find_where(byte => byte.is_letter() or byte is ',' | '#')
+  mark is some(at) and phone.bytes[first + at..].any(byte => byte.is_digit())
 }
