@@ -203,6 +203,21 @@ test "an old version at a home's address outdates it, or the row that hides this
   })
 }
 
+test "a placeholder that many homes list doesn't swamp the call list" with scenarios {
+  with_example(() => {
+    for n in 0..100 {
+      append("students.csv", "N{n},Child {n},Oak Middle")
+      append("guardians.csv", "P{n},N{n},Parent {n},,noemail@example.org")
+      append("sends.csv", "e{n},2027-01-07T15:01:00Z,early-close,1,P{n},email,noemail@example.org")
+      append("results.csv", "e{n},2027-01-07T15:01:05Z,delivered")
+    }
+
+    output = run_command("calls day").stdout
+    expect output.contains("105 homes: 2 reached, 101 outdated, 2 missed")
+    expect output.count("noemail@example.org (shared)") <= 100
+  })
+}
+
 fn expect_model(district: District) {
   scenarios.run(main, autostart: false, () => {
     for (name, text) in district.files() { write_file("day/{name}", text) }
