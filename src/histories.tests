@@ -75,3 +75,27 @@ test "a message to a number that the home doesn't list, or to a stranger, clears
 test "a home at another school is tracked once it's sent the bulletin" {
   expect calls([text(1, 1, "Kim", "555-0103")]) == ["H1 missed", "H2 missed", "H3 outdated"]
 }
+
+type Minute = Int where 0 <= it <= 3
+type Sender = Int where 0 <= it <= 4
+type Dialed = Int where 0 <= it <= 3
+
+// So a history grows with the home's own messages and addresses, and not with the district.
+test "a home is shown one of other people's messages at most, for each address and version" (
+  log: List<(Minute, Bool, Sender, Dialed)>,
+) {
+  var messages = List<Message>()
+  for id, (minute, is_current, sender, dialed) in log {
+    guardian = ["Ana", "Sam", "Ben", "Kim", "Pat"][sender]
+    to = ["555-0199", "555 0199", "555-0101", "555-0102"][dialed]
+    version = if is_current { 2 } else { 1 }
+    messages.push(Message { ..text(minute, version, guardian, to), id: "m{id}" })
+  }
+
+  district = read_roster(students, guardians)
+  for history in histories(read_bulletins(corrected, district)["snow"], messages, district) {
+    others = history.attempts.filter(attempt => attempt.route is :shared)
+    shown = others.map(attempt => (attempt.message.to.replace(" ", "-"), attempt.message.version))
+    expect Set.of(shown).size == shown.size
+  }
+}
