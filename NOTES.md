@@ -43,8 +43,8 @@ SPEC.md leaves these open. Each has the answer that the program gives today.
 - A send is a fallback if that guardian hadn't yet received that version, and an earlier message of
   it had failed or had gone a minute without arriving. On the same channel it's called a retry.
   Only the results dated up to the send count for this.
-- A home's history shows someone else's message to a shared address only if it arrived, and doesn't
-  name them.
+- A home's history shows someone else's message to a shared address only if it was the last to bring
+  its version there, and doesn't name them. Of several at one instant, it's the first that was sent.
 - The call list has missed homes first, and then outdated ones, each in the order of students.csv.
   Each bulletin has its own list.
 - Times are shown at the offset of the current version's `issued` time. They aren't compared with

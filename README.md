@@ -57,9 +57,9 @@ These hold for any roster, bulletin and messages, once they've been read from th
   never enough. It's dated by its latest delivery, or else by its first confirmation.
 - A bulletin concerns a home exactly when a child there attends one of its schools, or a guardian
   there was sent it. Each such home has one history, with its own children and guardians.
-- A history has every message to the home's guardians, every message to someone else that arrived at
-  an address that the home lists, and no others. Each is rightly marked as the home's own, not on
-  file, or shared.
+- A history has every message to the home's guardians, and the last arrival of each version at each
+  address that the home lists. Any message to someone else that it has did arrive at such an address.
+  Each is rightly marked as the home's own, not on file, or shared.
 - A home that the bulletin concerns is left off the call list exactly when one of its guardians
   received the current version at an address on file, later than any other version came to any of
   its guardians or addresses. Otherwise it has exactly one entry, and no other home has any.
@@ -87,7 +87,7 @@ These hold of each row, once it's been split into cells and decoded.
   that's dated before its send and for an unclear phone or email.
 - That emails and school names match in any case. The proofs take Unicode's folding as it comes.
 - Giving each bulletin its messages, the order of entries and events, that a history shows a message
-  only once, and linking fallbacks.
+  only once and leaves out other people's earlier arrivals, and linking fallbacks.
 - All printed text, including the warnings, and the exit codes.
 
 Both commands are run on generated districts, with their own rosters, bulletins, versions, phones,

@@ -23,7 +23,7 @@ pub fn trails(attempts: [Attempt]) -> List<Trail> {
     guardian = attempt.message.guardian
     edit trail = found.get_or_insert((version, guardian), Trail { version, guardian })
 
-    // A home sees only those of someone else's messages that arrived, which is too little to link.
+    // A home sees only the last of someone else's messages to arrive, which is too little to link.
     cause = if attempt.route is :shared { none } else { trail.cause_at(attempt.message.sent_at) }
     trail.steps.push(Step { attempt, cause })
   }

@@ -2,7 +2,7 @@
 
 import ./bulletins { Bulletin }
 import ./message { Message, Version, receipt }
-import ./roster { Home, Roster, school_key }
+import ./roster { Home, Roster, address_key, school_key }
 import ./standing { Attempt, Route, Standing, standing }
 
 pub data History { household: Text, home: Home, attempts: List<Attempt>, standing: Standing }
@@ -20,14 +20,82 @@ spec fn route_to(home: Home, message: Message) -> Route? {
   if home.lists(message.to) and receipt(message.reports) is not none { :shared } else { none }
 }
 
-// These are all the messages that bear on the home and no others, each with its route.
+// Both brought the same version to the same address, and the first came no earlier.
+pub spec fn stands_for(later: Message, message: Message) -> Bool {
+  later.version == message.version
+    and address_key(later.to) == address_key(message.to)
+    and receipt(later.reports) is some(last)
+    and receipt(message.reports) is some(heard)
+    and heard.at <= last.at
+}
+
+// These are the messages that bear on the home and no others, each with its route. Only someone
+// else's may be left out, and only if one that's here stands for it.
 pub spec fn are_attempts_at(home: Home, attempts: [Attempt], messages: [Message]) -> Bool {
   (every attempt in attempts {
     messages.has(attempt.message) and route_to(home, attempt.message) == attempt.route
   })
     and (every message in messages {
-      if route_to(home, message) is some(route) { attempts.has(Attempt { message, route }) }
+      if route_to(home, message) is some(route) {
+        if route is :shared {
+          any attempt in attempts { stands_for(attempt.message, message) }
+        } else {
+          attempts.has(Attempt { message, route })
+        }
+      }
     })
+}
+
+data Destination { address_key: Text, version: Version }
+data Arrival { at: Moment, position: Int }
+
+fn destination_of(message: Message) -> Destination? {
+  Destination { address_key: try address_key(message.to), version: message.version }
+}
+
+spec fn has_last_arrivals(ids: Set<Text>, messages: [Message]) -> Bool {
+  every message in messages {
+    if address_key(message.to) is not none and receipt(message.reports) is not none {
+      any later in messages { ids.has(later.id) and stands_for(later, message) }
+    }
+  }
+}
+
+// Returns the id of the last message to bring each version to each address. Other homes are shown
+// only these, since thousands may list one placeholder. A tie goes to the first that was sent.
+fn last_arrivals(messages: [Message]) -> Set<Text> {
+  claim has_last_arrivals(result, messages)
+
+  var latest = Map<Destination, Arrival>()
+  for at, message in messages {
+    invariant every destination, last in latest {
+      0 <= last.position < messages.size
+        and destination_of(messages[last.position]) == destination
+        and receipt(messages[last.position].reports)?.at == last.at
+    }
+
+    invariant every done in messages[..at] {
+      if destination_of(done) is some(destination) and receipt(done.reports) is some(heard) {
+        latest.get(destination) is some(last) and heard.at <= last.at
+      }
+    }
+
+    heard = receipt(message.reports) else continue
+    destination = destination_of(message) else continue
+    if latest.get(destination) is some(last) and last.at >= heard.at { continue }
+    latest[destination] = Arrival { at: heard.at, position: at }
+  }
+
+  var ids = Set<Text>()
+  for _, last in latest {
+    invariant every destination, done in latest {
+      _rest.has(destination) or ids.has(messages[done.position].id)
+    }
+
+    ids.add(messages[last.position].id)
+  }
+
+  ids
 }
 
 fn attempts_by_home(messages: [Message], roster: Roster) -> Map<Text, List<Attempt>> {
@@ -47,22 +115,23 @@ fn attempts_by_home(messages: [Message], roster: Roster) -> Map<Text, List<Attem
     }
   }
 
-  // An own address is told from an unlisted one, and what arrives at a shared one gets to each
-  // home.
+  // An own address is told from an unlisted one, and the last to arrive at a shared one gets to
+  // each home.
   claim every household, home in roster.homes {
     are_attempts_at(home, result.get(household) else [], messages)
   }
 
+  last = last_arrivals(messages)
   var by_home = Map<Text, List<Attempt>>()
   for at, message in messages {
     invariant every household: Text {
       every attempt: Attempt {
         is_filed(by_home, household, attempt)
-          == (messages[..at].has(attempt.message) and belongs(attempt, household, roster))
+          == (messages[..at].has(attempt.message) and belongs(attempt, household, roster, last))
       }
     }
 
-    add_attempts(edit by_home, message, roster)
+    add_attempts(edit by_home, message, roster, last)
   }
 
   prove every message in messages {
@@ -73,35 +142,68 @@ fn attempts_by_home(messages: [Message], roster: Roster) -> Map<Text, List<Attem
     }
   }
 
+  prove every household, home in roster.homes {
+    every message in messages {
+      if route_to(home, message) == :shared {
+        any later in messages {
+          stands_for(later, message)
+            and route_to(home, later) is some(route)
+            and is_filed(by_home, household, Attempt { message: later, route })
+        }
+      }
+    }
+  } by {
+    last_arrival_bears_on(home, messages, last)
+  }
+
   by_home
+}
+
+proof fn last_arrival_bears_on(home: Home, messages: [Message], last: Set<Text>) {
+  require has_last_arrivals(last, messages)
+
+  claim every message in messages {
+    if route_to(home, message) == :shared {
+      any later in messages {
+        last.has(later.id) and stands_for(later, message) and route_to(home, later) is not none
+      }
+    }
+  }
 }
 
 spec fn is_filed(by_home: Map<Text, List<Attempt>>, household: Text, attempt: Attempt) -> Bool {
   by_home.get(household) is some(attempts) and attempts.has(attempt)
 }
 
-spec fn belongs(attempt: Attempt, household: Text, roster: Roster) -> Bool {
-  roster.homes.get(household) is some(home) and route_to(home, attempt.message) == attempt.route
+spec fn belongs(attempt: Attempt, household: Text, roster: Roster, last: Set<Text>) -> Bool {
+  roster.homes.get(household) is some(home)
+    and route_to(home, attempt.message) == attempt.route
+    and (attempt.route is not :shared or last.has(attempt.message.id))
 }
 
-fn add_attempts(edit by_home: Map<Text, List<Attempt>>, message: Message, roster: Roster) {
+fn add_attempts(
+  edit by_home: Map<Text, List<Attempt>>,
+  message: Message,
+  roster: Roster,
+  last: Set<Text>,
+) {
   claim every household: Text {
     every attempt: Attempt {
       is_filed(by_home, household, attempt)
         == (is_filed(old by_home, household, attempt)
-          or (attempt.message == message and belongs(attempt, household, roster)))
+          or (attempt.message == message and belongs(attempt, household, roster, last)))
     }
   }
 
   addressee = roster.home_of_guardian.get(message.guardian)
-  listers = roster.homes_at(message.to)
   if addressee is some(household) {
-    by_home.get_or_insert(household, [])
-      .push(Attempt { message, route: if listers.has(household) { :own } else { :unlisted } })
+    route: Route = if roster.is_on_file(message.to, household) { :own } else { :unlisted }
+    by_home.get_or_insert(household, []).push(Attempt { message, route })
   }
 
-  // Someone else's message matters to a home only if it arrived.
-  if receipt(message.reports) is none { return }
+  // Someone else's message matters to a home only if it arrived, and was the last to.
+  if not last.has(message.id) or receipt(message.reports) is none { return }
+  listers = roster.homes_at(message.to)
   spec before = by_home
   for at, household in listers {
     invariant every other: Text {

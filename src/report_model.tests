@@ -55,6 +55,22 @@ fn contacts_in(district: District, home: Household) -> List<Contact> {
   district.contacts.filter(contact => district.household_of_person[Int(contact.person)] == home)
 }
 
+// Of the messages that brought this one's version to its address, whether it came last. The first
+// to be sent wins a tie.
+fn came_last(district: District, position: Int) -> Bool {
+  send = district.sends[position]
+  (at, _) = arrival(send) else return false
+  for other_position, other in district.sends {
+    if district.issue_of(other) != district.issue_of(send) { continue }
+    if other.to.address != send.to.address { continue }
+    (other_at, _) = arrival(other) else continue
+    was_sent_first = (other.at, send_id(other_position)) < (send.at, send_id(position))
+    if other_at > at or (other_at == at and was_sent_first) { return false }
+  }
+
+  true
+}
+
 fn seen_by(district: District, topic: Topic, home: Household) -> List<Seen> {
   contacts = contacts_in(district, home)
   var seen = List<Seen>()
@@ -63,7 +79,7 @@ fn seen_by(district: District, topic: Topic, home: Household) -> List<Seen> {
     is_to_guardian = contacts.any(contact => contact.person == send.person)
     is_on_file =
       contacts.any(contact => contact.addresses.any(each => each.address == send.to.address))
-    if issue.topic == topic and (is_to_guardian or (is_on_file and arrival(send) is not none)) {
+    if issue.topic == topic and (is_to_guardian or (is_on_file and came_last(district, position))) {
       seen.push(Seen {
         id: send_id(position),
         send,

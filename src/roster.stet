@@ -198,6 +198,15 @@ pub fn Roster.homes_at(self, address: Str) -> List<Text> {
   homes.keys()
 }
 
+// Unlike `homes_at`, this is quick however many homes list the address.
+pub fn Roster.is_on_file(self, address: Str, household: Text) -> Bool {
+  claim result == (@homes.get(household) is some(home) and home.lists(address))
+
+  address_key(address) is some(key)
+    and @homes_at_address.get(key) is some(homes)
+    and homes.has(household)
+}
+
 pub fn Roster.has_school(self, school: Str) -> Bool { @school_keys.has(school_key(school)) }
 
 pub fn school_key(school: Str) -> Text { unicode.name_key(school) }

@@ -1,6 +1,6 @@
 #!/bin/sh
 # Runs the built program on a large district's day: 200,000 homes, 400,000 students, 600,000 sends.
-# The first 500 homes all list the same phone, as when an office's number fills a required field.
+# The first 20,000 homes all list the same phone, as when an office's number fills a required field.
 set -eu
 
 mkdir day
@@ -16,7 +16,7 @@ awk 'BEGIN {
   print "snow,2," day "10:00:00Z,all,Closing at 12:30" > bulletins
 
   for (n = 0; n < 200000; n++) {
-    phone = sprintf("312%07d", n < 500 ? 0 : n)
+    phone = sprintf("312%07d", n < 20000 ? 0 : n)
     print "H" n ",First " n ",School " n % 300 > students
     print "H" n ",Second " n ",School " n % 77 > students
     print "G" n ",H" n ",Guardian " n "," phone ",g" n "@example.org" > guardians
