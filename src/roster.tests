@@ -75,6 +75,14 @@ test "a spreadsheet's export is read as it comes" {
     == [Child { name: "Ortiz, Mia", school: "Elm" }]
 }
 
+test "a line of spaces is skipped, and columns that are ignored may share a name" {
+  export = each(
+    "household,name,school\nH1,Mia,Elm\n \n",
+    "household,name,school,note,note\nH1,Mia,Elm,,\n",
+  )
+  expect refusal(export, header) == "accepted"
+}
+
 test "a bad roster is refused, with the place" {
   expect refusal(students, header + "G1,H1,Ana,,\nG1,H2,Ana,,")
     == "guardians.csv, line 3: guardian G1 is already in household H1"
