@@ -15,30 +15,62 @@ pub Problem is Shown {
 
 pub fn Place.problem(self, reason: Str) -> Problem { Problem { place: self, reason } }
 
-// Columns may come in any order and case, and extra ones are ignored.
+// Columns may come in any order and case. Extra ones are ignored, and so are blank rows. A
+// `csv.named_reader` would refuse those if they repeat a name, or aren't as wide as the header.
 pub fn each_row<T: csv.Csv + Owned>(file: Str, text: Str, handle: fn(T, Place) fails Problem) {
   {
-    var reader = csv.named_reader(text, ',')
-    reader.rename_columns(name => unicode.trim(name).lower_ascii())
+    var reader = csv.reader(text, ',')
+    header: List<Text> = if next_filled_row(edit reader) { copy reader.row } else { [] }
 
     // This comes before any row, so that a failed export can't pass for a file with no rows.
-    for column in csv.column_names<T>() {
-      if not reader.names.has(column) {
-        fail Place { file, line: 1 }.problem("there's no column called {column}")
-      }
-    }
+    names = csv.column_names<T>()
+    columns = find_columns(names, header, Place { file, line: reader.line })
 
-    while reader.next() {
-      if reader.row.all(cell => cell.is_blank()) { continue }
-      row = reader.decode<T>(csv.RecordOptions { trim_cells: true })
-      handle(row, Place { file, line: reader.line })
+    while next_filled_row(edit reader) {
+      place = Place { file, line: reader.line }
+      if reader.row.size != header.size {
+        fail place.problem("{csv.ErrorKind.wrong_cell_count.message()}")
+      }
+
+      handle(decode<T>(names, columns.map(at => reader.row[at]), place), place)
     }
   } catch e {
     fail match e {
       csv.ParseError(bad) => Place { file, line: bad.line }.problem("{bad.kind.message()}")
-      csv.RecordError(bad) => Place { file, line: bad.line }.problem(cell_reason(bad))
       Problem(problem) => problem
     }
+  }
+}
+
+fn next_filled_row(edit reader: csv.Reader) -> Bool {
+  while reader.next() {
+    if reader.row.any(cell => not cell.is_blank()) { return true }
+  }
+
+  false
+}
+
+// Returns where each of the wanted columns is.
+fn find_columns(wanted: [Text], header: [Text], place: Place) -> List<Int> {
+  names = header.map(name => unicode.trim(name).lower_ascii())
+  wanted.map(column => {
+    if names.count(name => name == column) > 1 {
+      fail place.problem("{csv.ErrorKind.duplicate_column.message()}")
+    }
+
+    names.find(column) else fail place.problem("there's no column called {column}")
+  })
+}
+
+// The library decodes only a row that it has just read, so this gives it a sheet of one row.
+fn decode<T: csv.Csv + Owned>(names: [Text], cells: [Text], place: Place) -> T {
+  var text = ""
+  csv.add_exact_row(edit text, names, ',')
+  csv.add_exact_row(edit text, cells, ',')
+  var reader = csv.named_reader(text, ',')
+  _ = reader.next()
+  reader.decode<T>(csv.RecordOptions { trim_cells: true }) catch bad {
+    fail place.problem(cell_reason(bad))
   }
 }
 
