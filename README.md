@@ -75,7 +75,7 @@ These hold of each row, once it's been split into cells and decoded.
 - A student's row adds that child to that home alone. A guardian's row puts just its own addresses
   on file, and is refused only if the guardian already has another home.
 - A bulletin's row, unless it's refused, adds just the schools that it names, and leaves the highest
-  version current.
+  version current, with that version's own text.
 - A send or a result, unless it's refused, is kept as it was written and displaces no other, except
   that a result for an unknown send gets a warning instead. A new send to an unknown guardian gets a
   warning too, as does an unknown bulletin's first. Each send ends up under its own bulletin, with

@@ -60,6 +60,15 @@ fn add_row(edit bulletins: Map<Text, Bulletin>, row: BulletinRow, roster: Roster
         }
   }
 
+  // The words that staff read out are those of that version's row.
+  claim if succeeds and bulletins.get(row.bulletin) is some(now) {
+    if (old bulletins).get(row.bulletin) is some(had) and had.current.version >= row.version {
+      now.current == had.current
+    } else {
+      now.current.text == row.text
+    }
+  }
+
   claim every other: Text {
     other == row.bulletin or identical(bulletins.get(other), (old bulletins).get(other))
   }
