@@ -17,6 +17,23 @@ SPEC.md leaves these open. Each has the answer that the program gives today.
 - **Does a call to a main number reach a guardian who's at an extension of it?** No.
   `312-555-0104 x12` doesn't match a call to `312-555-0104`, so that call can't clear the home, and
   someone else's old version there can't outdate it. The row gets a warning.
+- **Should a placeholder address clear a home?** It does. If 2,000 guardians have
+  `noemail@district.org` or the office's phone on file, and each one's message is delivered there,
+  all of those homes count as reached, with no warning. The alternative is a list of addresses that
+  never count, or a limit on how many homes may share one.
+- **Should a number without its area code match?** It doesn't, and there's no warning. If the roster
+  has `555-0104`, a text to `312-555-0104` can't clear the home, and someone else's old version there
+  can't outdate it. The alternative is to give the program the district's area code.
+- **Should a slip in the roster get a warning?** It gets none. If a child's school is misspelled, or a
+  home is in guardians.csv alone, and nobody there was sent the bulletin, that home isn't on the
+  list. Catching it would take a list of schools, and would warn of every family that has left.
+- **Should a result that's dated in the future count?** It does, with no warning. A correction that's
+  logged as delivered next year outranks an old version that really came after it.
+- **Should a send of an unknown bulletin stop the run?** It only gets a warning, since logs hold other
+  notices too. So a mistyped id on a late old version leaves its home off the list.
+- **Can an export be read while it's still being written?** Nothing shows that a file was cut short.
+  Its last rows are just absent, and `voicemail_full` cut to `voicemail` counts as received. The
+  alternative is to warn of a file with no final line break, as some that are edited by hand have.
 
 ## Rules that must always hold
 1. A message that was merely sent never counts as received.
@@ -42,13 +59,14 @@ SPEC.md leaves these open. Each has the answer that the program gives today.
   school names match in any case. Ids have to match exactly.
 - A send is a fallback if that guardian hadn't yet received that version, and an earlier message of
   it had failed or had gone a minute without arriving. On the same channel it's called a retry.
-  Only the results dated up to the send count for this.
+  Only the results dated up to the send count for this. Sends of one instant are taken in the
+  alphabetical order of their ids.
 - A home's history shows someone else's message to a shared address only if it was the last to bring
   its version there, and doesn't name them. Of several at one instant, it's the first that was sent.
 - The call list has missed homes first, and then outdated ones, each in the order of students.csv.
   Each bulletin has its own list.
 - Times are shown at the offset of the current version's `issued` time. They aren't compared with
-  the clock, so a result that's dated in the future counts.
+  the clock.
 - A repeated row in sends.csv or results.csv counts once.
 - These get a warning: a result for an unknown send, a result dated before its send (which still
   counts), a send to an unknown guardian, and the first send of an unknown bulletin.
@@ -56,6 +74,6 @@ SPEC.md leaves these open. Each has the answer that the program gives today.
   without a `;`, an extension, `Kim <kim@example.org>`, or too many digits for a North American
   number with no `+` or 0 in front. It's still matched as it's written.
 - A row whose cells are all blank is skipped.
-- These are refused: two different sends with one id, a version that's listed twice, a send of a
-  version that bulletins.csv lacks, a school that no student attends, a result that doesn't suit its
-  channel, and a file of students or bulletins with no rows.
+- These are refused: a needed column that's there twice, two different sends with one id, a version
+  that's listed twice, a send of a version that bulletins.csv lacks, a school that no student
+  attends, a result that doesn't suit its channel, and a file of students or bulletins with no rows.

@@ -51,14 +51,16 @@ and other columns are ignored. A time needs its offset, as in `2027-01-07T09:30:
 | 141 | The report's reader stopped early, as `head` does. Any warnings are still printed. |
 
 ## What's proved
-These hold for any roster, bulletin and messages, once they've been read from the files.
+These hold for any roster, bulletin and messages, once they've been read from the files. They take
+the files at their word, so a mistyped school, time or phone number can still keep a home off the
+list. NOTES.md has the cases.
 
 - A message counts as received exactly when its results show it, by the table above. Being sent is
   never enough. It's dated by its latest delivery, or else by its first confirmation.
 - A bulletin concerns a home exactly when a child there attends one of its schools, or a guardian
   there was sent it. Each such home has one history, with its own children and guardians.
 - A history has every message to the home's guardians, and the last arrival of each version at each
-  address that the home lists. Any message to someone else that it has did arrive at such an address.
+  address that the home lists. It has someone else's message only if that arrived at such an address.
   Each is rightly marked as the home's own, not on file, or shared.
 - A home that the bulletin concerns is left off the call list exactly when one of its guardians
   received the current version at an address on file, later than any other version came to any of
@@ -96,4 +98,4 @@ emails and time zones, and every line of each report is compared with an indepen
 refused at its line (src/log_rows.tests).
 
 The program only reads the folder that it's given, which is enforced as it runs. A day with 200,000
-homes and 600,000 sends takes about 3 seconds and 1.3 GB of memory.
+homes and 600,000 sends takes 3 to 4 seconds and 1.1 GB of memory.
