@@ -218,6 +218,121 @@ test "a placeholder that many homes list doesn't swamp the call list" with scena
   })
 }
 
+// Five guardians list one email. Pat's home decides whether that makes five homes or four.
+fn noemail_guardians(pats_home: Str) -> Text {
+  """
+    G1,H1,Ana,312-555-0101,noemail@district.org
+    G2,H2,Ben,312-555-0102,noemail@district.org
+    G3,H3,Kim,312-555-0103,noemail@district.org
+    G4,H4,Rana,312-555-0104,noemail@district.org
+    G5,{pats_home},Pat,312-555-0105,NoEmail@District.org
+    """
+}
+
+// Runs a command on a closing at Elm, and returns what it prints after the bulletin's text.
+fn closing(command: Str, students: Str, guardians: Str, sends: Str, results: Str) -> Text {
+  bulletins = """
+    close,1,2027-01-07T09:00:00-06:00,Elm,Closing at 1:30.
+    close,2,2027-01-07T10:00:00-06:00,Elm,Closing at 12:30.
+    """
+  heading =
+    "close: version 2, issued 2027-01-07 10:00:00 (times are UTC-06:00)\n" + "> Closing at 12:30.\n"
+
+  var output = ""
+  scenarios.run(main, autostart: false, () => {
+    write_file("day/students.csv", "household,name,school\n{students}\n")
+    write_file("day/guardians.csv", "guardian,household,name,phone,email\n{guardians}\n")
+    write_file("day/bulletins.csv", "bulletin,version,issued,schools,text\n{bulletins}\n")
+    write_file("day/sends.csv", "send,time,bulletin,version,guardian,channel,to\n{sends}\n")
+    write_file("day/results.csv", "send,time,result\n{results}\n")
+    heard = run_command("{command} day")
+    expect heard.exit_code == 0 and heard.stderr == "" and heard.stdout.starts_with(heading)
+    output = heard.stdout.trim_prefix(heading).trim_suffix("\n")
+  })
+
+  output
+}
+
+const four_students = "H1,Mia,Elm\nH2,Leo,Elm\nH3,Zoe,Oak\nH4,Amir,Oak"
+const five_students = "{four_students}\nH5,Tess,Oak"
+const correction_to_noemail = "s1,2027-01-07T10:01:00-06:00,close,2,G1,email,noemail@district.org"
+
+test "a placeholder in five homes clears none, and isn't shown in the others" with scenarios {
+  outcome = each("delivered", "confirmed")
+  results = "s1,2027-01-07T10:01:05-06:00,{outcome}"
+  output = closing("calls", five_students, noemail_guardians("H5"), correction_to_noemail, results)
+  expect output == """
+    2 homes: 0 reached, 0 outdated, 2 missed
+
+    H1: MISSED
+      Child     Mia (Elm)
+      Guardian  Ana: 312-555-0101, noemail@district.org
+      Tried     v2 to Ana: email {outcome} at noemail@district.org (shared by too many homes)
+
+    H2: MISSED
+      Child     Leo (Elm)
+      Guardian  Ben: 312-555-0102, noemail@district.org
+      Tried     nothing was sent
+    """
+}
+
+test "five guardians in four homes don't make a placeholder" with scenarios {
+  results = "s1,2027-01-07T10:01:05-06:00,delivered"
+  output = closing("calls", four_students, noemail_guardians("H4"), correction_to_noemail, results)
+  expect output == """
+    2 homes: 1 reached, 0 outdated, 1 missed
+
+    H2: MISSED
+      Child     Leo (Elm)
+      Guardian  Ben: 312-555-0102, noemail@district.org
+      Tried     v2 to someone else: email delivered at noemail@district.org (shared)
+    """
+}
+
+test "a late old version at a placeholder outdates only its addressee's home" with scenarios {
+  sends = """
+    s1,2027-01-07T09:01:00-06:00,close,1,G1,email,noemail@district.org
+    s2,2027-01-07T10:01:00-06:00,close,2,G1,text,+13125550101
+    s3,2027-01-07T10:01:00-06:00,close,2,G2,text,+13125550102
+    """
+  results = """
+    s1,2027-01-07T10:12:00-06:00,delivered
+    s2,2027-01-07T10:01:05-06:00,delivered
+    s3,2027-01-07T10:01:06-06:00,delivered
+    """
+  expect closing("calls", five_students, noemail_guardians("H5"), sends, results) == """
+    2 homes: 1 reached, 1 outdated, 0 missed
+
+    H1: OUTDATED, last received version 1 at 2027-01-07 10:12:00 (email delivered)
+      Child     Mia (Elm)
+      Guardian  Ana: 312-555-0101, noemail@district.org
+      Tried     v1 to Ana: email delivered at noemail@district.org (shared by too many homes)
+      Tried     v2 to Ana: text delivered
+    """
+}
+
+test "a history marks a placeholder phone, however each home spells it" with scenarios {
+  students = five_students.replace("Leo,Elm", "Leo,Oak")
+  guardians = """
+    G1,H1,Ana,312-555-0100,
+    G2,H2,Ben,(312) 555-0100,
+    G3,H3,Kim,+13125550100,
+    G4,H4,Rana,312-555-0104; 312.555.0100,
+    G5,H5,Pat,1 312 555 0100,
+    """
+  sends = "s1,2027-01-07T10:01:00-06:00,close,2,G1,call,+13125550100"
+  results = "s1,2027-01-07T10:01:30-06:00,answered"
+  expect closing("history", students, guardians, sends, results) == """
+    1 home: 0 reached, 0 outdated, 1 missed
+
+    H1: MISSED
+      Child     Mia (Elm)
+      Guardian  Ana: 312-555-0100
+      2027-01-07 10:01:00  v2  s1  Ana  call +13125550100 (shared by too many homes)  sent
+      2027-01-07 10:01:30  v2  s1  Ana  call +13125550100 (shared by too many homes)  answered
+    """
+}
+
 fn expect_model(district: District) {
   scenarios.run(main, autostart: false, () => {
     for (name, text) in district.files() { write_file("day/{name}", text) }
