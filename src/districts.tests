@@ -57,6 +57,9 @@ pub type Pick = Int where 0 <= it <= 5
 pub data Student { household: Household, name: Pupil, school: School }
 pub data Contact { person: Person, addresses: List<Spelled> }
 
+// A further home, which is only in guardians.csv. It adds to the homes that list an address.
+pub data Neighbor { addresses: List<Spelled> }
+
 // With no schools, it's for all of them.
 pub data Issue { topic: Topic, version: Number, at: Tick, zone: Zone, schools: List<School> }
 
@@ -89,6 +92,7 @@ pub data District {
   contacts: List<Contact>,
   drafts: Issues,
   sends: Sends,
+  neighbors: List<Neighbor> = [],
 }
 
 pub fn send_id(position: Int) -> Text { "s{position}" }
@@ -113,6 +117,12 @@ pub fn District.issue_of(self, send: Send) -> Issue {
   issues[send.issue % issues.size]
 }
 
+fn address_cells(addresses: [Spelled]) -> Text {
+  phones = addresses.filter(each => not each.is_email()).map(each => each.text())
+  emails = addresses.filter(each => each.is_email()).map(each => each.text())
+  "{phones.join("; ")},{emails.join(";")}"
+}
+
 // Returns each file's name and text.
 pub fn District.files(self) -> List<(Text, Text)> {
   var students = "household,name,school\n"
@@ -124,9 +134,11 @@ pub fn District.files(self) -> List<(Text, Text)> {
   for contact in @contacts {
     id = contact.person.name
     household = @household_of_person[Int(contact.person)].name
-    phones = contact.addresses.filter(each => not each.is_email()).map(each => each.text())
-    emails = contact.addresses.filter(each => each.is_email()).map(each => each.text())
-    guardians.add("{id},{household},{id.upper_ascii()},{phones.join("; ")},{emails.join(";")}\n")
+    guardians.add("{id},{household},{id.upper_ascii()},{address_cells(contact.addresses)}\n")
+  }
+
+  for number, neighbor in @neighbors {
+    guardians.add("p{number},n{number},Neighbor,{address_cells(neighbor.addresses)}\n")
   }
 
   var bulletins = "bulletin,version,issued,schools,text\n"
@@ -203,4 +215,15 @@ pub fn busy_district(seed: u64) -> District {
   })
 
   District { students, household_of_person, contacts, drafts, sends }
+}
+
+// A busy day on which about five homes list each address, so that some are placeholders and some
+// fall just short.
+pub fn crowded_district(seed: u64) -> District {
+  var rng = random.new(~seed)
+  neighbors = List.filled_by(6, _ => {
+    Neighbor { addresses: List.filled_by(4, _ => any_address(edit rng)) }
+  })
+
+  District { ..busy_district(seed), neighbors }
 }

@@ -1,7 +1,9 @@
 // A slow model of what the program prints for a district, by the rules in SPEC.md and NOTES.md. It
 // calls nothing of the program's, and replays the morning a tick at a time.
 
-import ./districts { Contact, District, Household, Issue, Send, Topic, Zone, last_tick, send_id }
+import ./districts {
+  Address, Contact, District, Household, Issue, Send, Topic, Zone, last_tick, send_id,
+}
 
 // Results of one instant are shown in this order.
 table Logged     | label: Str                 | is_failure: Bool {
@@ -49,10 +51,26 @@ fn last_failure(send: Send, until: Int = last_tick) -> Text? {
 }
 
 // A message as one home sees it.
-data Seen { id: Text, send: Send, version: Int, is_to_guardian: Bool, is_on_file: Bool }
+data Seen {
+  id: Text,
+  send: Send,
+  version: Int,
+  is_to_guardian: Bool,
+  is_listed: Bool,
+  is_on_file: Bool,
+}
 
 fn contacts_in(district: District, home: Household) -> List<Contact> {
   district.contacts.filter(contact => district.household_of_person[Int(contact.person)] == home)
+}
+
+fn lists(district: District, home: Household, address: Address) -> Bool {
+  contacts_in(district, home).any(contact => contact.addresses.any(each => each.address == address))
+}
+
+fn homes_listing(district: District, address: Address) -> Int {
+  Household.all.count(home => lists(district, home, address))
+    + district.neighbors.count(neighbor => neighbor.addresses.any(each => each.address == address))
 }
 
 // Of the messages that brought this one's version to its address, whether it came last. The first
@@ -77,14 +95,15 @@ fn seen_by(district: District, topic: Topic, home: Household) -> List<Seen> {
   for position, send in district.sends {
     issue = district.issue_of(send)
     is_to_guardian = contacts.any(contact => contact.person == send.person)
-    is_on_file =
-      contacts.any(contact => contact.addresses.any(each => each.address == send.to.address))
+    is_listed = lists(district, home, send.to.address)
+    is_on_file = is_listed and homes_listing(district, send.to.address) < 5
     if issue.topic == topic and (is_to_guardian or (is_on_file and came_last(district, position))) {
       seen.push(Seen {
         id: send_id(position),
         send,
         version: issue.version,
         is_to_guardian,
+        is_listed,
         is_on_file,
       })
     }
@@ -155,8 +174,10 @@ fn Seen.whom(self) -> Text {
 }
 
 fn Seen.address(self) -> Text {
-  mark = if not @is_to_guardian { " (shared)" } else if @is_on_file { "" } else { " (not on file)" }
-  "{@send.to.text()}{mark}"
+  to = @send.to.text()
+  if not @is_to_guardian { return "{to} (shared)" }
+  if @is_on_file { return to }
+  if @is_listed { "{to} (shared by too many homes)" } else { "{to} (not on file)" }
 }
 
 fn Seen.summary(self) -> Text {

@@ -60,6 +60,16 @@ spec fn Roster.lives_in(self, child: Child, household: Text) -> Bool {
   @homes.get(household) is some(home) and home.children.has(child)
 }
 
+spec fn Roster.listers(self, key: Text) -> [Text] {
+  @homes.keys().filter(household => @homes.get(household) is some(home) and home.lists_key(key))
+}
+
+// Five or more homes list this address, going by their own records and not by the index.
+pub spec fn Roster.is_in_many_homes(self, address: Text) -> Bool {
+  opaque
+  address_key(address) is some(key) and @listers(key).size >= 5
+}
+
 data StudentRow { household: Filled, name: Filled, school: Filled }
 data GuardianRow { guardian: Filled, household: Filled, name: Filled, phone: Text, email: Text }
 StudentRow is csv.Csv

@@ -103,6 +103,30 @@ pub proof fn no_home_is_left_with_old_news(
   who_is_called(bulletin, messages, roster, household)
 }
 
+// Rule 8. Adding a message to a placeholder, whatever its version and results, takes no home off
+// the call list, and puts none on it but the addressee's.
+pub proof fn placeholder_counts_only_against_its_addressee(
+  bulletin: Bulletin,
+  before: List<Message>,
+  after: List<Message>,
+  roster: Roster,
+  household: Text,
+  added: Message,
+) {
+  require roster.is_in_many_homes(added.to)
+  require every message: Message {
+    after.has(message) == (before.has(message) or message == added)
+  }
+
+  spec had = entries(call_list(histories(bulletin, before, roster)), household)
+  spec has = entries(call_list(histories(bulletin, after, roster)), household)
+  claim has >= had
+  claim has == had or roster.home_of_guardian.get(added.guardian) == household
+
+  who_is_called(bulletin, before, roster, household)
+  who_is_called(bulletin, after, roster, household)
+}
+
 proof fn reached_if_current_last(history: History, messages: [Message], current: Version) {
   require are_attempts_at(history.home, history.attempts, messages)
 
