@@ -17,10 +17,6 @@ SPEC.md leaves these open. Each has the answer that the program gives today.
 - **Does a call to a main number reach a guardian who's at an extension of it?** No.
   `312-555-0104 x12` doesn't match a call to `312-555-0104`, so that call can't clear the home, and
   someone else's old version there can't outdate it. The row gets a warning.
-- **Should a placeholder address clear a home?** It does. If 2,000 guardians have
-  `noemail@district.org` or the office's phone on file, and each one's message is delivered there,
-  all of those homes count as reached, with no warning. The alternative is a list of addresses that
-  never count, or a limit on how many homes may share one.
 - **Should a number without its area code match?** It doesn't, and there's no warning. If the roster
   has `555-0104`, a text to `312-555-0104` can't clear the home, and someone else's old version there
   can't outdate it. The alternative is to give the program the district's area code.
@@ -40,18 +36,26 @@ SPEC.md leaves these open. Each has the answer that the program gives today.
 2. A home that the bulletin concerns and that received nothing is on the call list, even if nobody
    ever tried to reach it.
 3. A home whose latest delivery was a superseded version stays on the call list, even if it had the
-   correction earlier.
+   correction earlier. If it came to the home's own guardian, that's so whatever the address.
 4. Reaching one of a child's homes never takes the other off the call list.
 5. Siblings in one home make one entry, whichever schools they attend.
-6. A home that got the current version last isn't called.
+6. A home that got the current version last, at an address on file, isn't called.
 7. A log row that can't be read or placed is never dropped in silence.
+8. No message to an address that five or more homes list ever takes a home off the call list, or
+   puts on it any home but the addressee's.
 
 ## Other rules
 - A guardian belongs to one household, and a roster that puts one in two is refused. Further rows
   for the same guardian add phones and emails.
 - A message to an address that the guardian's home doesn't list is treated like one to a shared
   phone: it can't clear the home, but can leave it outdated.
-- A home that received nothing of its own is MISSED, whatever came to a shared or unlisted address.
+- An address that five or more households list in guardians.csv is a placeholder, and is on file for
+  none of them. Every household counts once, whatever its schools, and even if it has no student.
+- A message to a placeholder is shown only in the addressee's home, marked `(shared by too many
+  homes)`, or `(not on file)` if that home doesn't list it. Guardian lines still show the address,
+  and being a placeholder gets it no warning.
+- A home that received nothing of its own is MISSED, whatever came to a shared, unlisted or
+  placeholder address.
 - If a current and a superseded version arrive at the same instant, the home is outdated. If a
   delivery and its bounce do, the message wasn't received.
 - A home at none of a bulletin's schools is tracked too, if one of its guardians was sent it.

@@ -11,13 +11,14 @@ spec fn is_sent_to(message: Message, household: Text, roster: Roster) -> Bool {
   roster.home_of_guardian.get(message.guardian) == household
 }
 
-// How a message bears on a home, going by the home's own record and not by the roster's indexes.
-spec fn route_to(home: Home, message: Message) -> Route? {
+// How a message bears on a home, going by the homes' own records and not by the roster's indexes.
+spec fn route_to(home: Home, message: Message, roster: Roster) -> Route? {
+  is_on_file = roster.is_on_file(message.to, home)
   if home.guardians.has(message.guardian) {
-    return if home.lists(message.to) { :own } else { :unlisted }
+    return if is_on_file { :own } else if home.lists(message.to) { :placeholder } else { :unlisted }
   }
 
-  if home.lists(message.to) and receipt(message.reports) is not none { :shared } else { none }
+  if is_on_file and receipt(message.reports) is not none { :shared } else { none }
 }
 
 // Both brought the same version to the same address, and the first came no earlier.
@@ -31,12 +32,17 @@ pub spec fn stands_for(later: Message, message: Message) -> Bool {
 
 // These are the messages that bear on the home and no others, each with its route. Only someone
 // else's may be left out, and only if one that's here stands for it.
-pub spec fn are_attempts_at(home: Home, attempts: [Attempt], messages: [Message]) -> Bool {
+pub spec fn are_attempts_at(
+  home: Home,
+  attempts: [Attempt],
+  messages: [Message],
+  roster: Roster,
+) -> Bool {
   (every attempt in attempts {
-    messages.has(attempt.message) and route_to(home, attempt.message) == attempt.route
+    messages.has(attempt.message) and route_to(home, attempt.message, roster) == attempt.route
   })
     and (every message in messages {
-      if route_to(home, message) is some(route) {
+      if route_to(home, message, roster) is some(route) {
         if route is :shared {
           any attempt in attempts { stands_for(attempt.message, message) }
         } else {
@@ -62,7 +68,7 @@ spec fn has_last_arrivals(ids: Set<Text>, messages: [Message]) -> Bool {
 }
 
 // Returns the id of the last message to bring each version to each address. Other homes are shown
-// only these, since thousands may list one placeholder. A tie goes to the first that was sent.
+// only these, since earlier ones decide nothing there. A tie goes to the first that was sent.
 fn last_arrivals(messages: [Message]) -> Set<Text> {
   claim has_last_arrivals(result, messages)
 
@@ -118,7 +124,7 @@ fn attempts_by_home(messages: [Message], roster: Roster) -> Map<Text, List<Attem
   // An own address is told from an unlisted one, and the last to arrive at a shared one gets to
   // each home.
   claim every household, home in roster.homes {
-    are_attempts_at(home, result.get(household) else [], messages)
+    are_attempts_at(home, result.get(household) else [], messages, roster)
   }
 
   last = last_arrivals(messages)
@@ -137,35 +143,37 @@ fn attempts_by_home(messages: [Message], roster: Roster) -> Map<Text, List<Attem
   prove every message in messages {
     if roster.home_of_guardian.get(message.guardian) is some(household) {
       roster.homes.get(household) is some(home)
-        and route_to(home, message) is some(route)
+        and route_to(home, message, roster) is some(route)
         and is_filed(by_home, household, Attempt { message, route })
     }
   }
 
   prove every household, home in roster.homes {
     every message in messages {
-      if route_to(home, message) == :shared {
+      if route_to(home, message, roster) == :shared {
         any later in messages {
           stands_for(later, message)
-            and route_to(home, later) is some(route)
+            and route_to(home, later, roster) is some(route)
             and is_filed(by_home, household, Attempt { message: later, route })
         }
       }
     }
   } by {
-    last_arrival_bears_on(home, messages, last)
+    last_arrival_bears_on(home, messages, roster, last)
   }
 
   by_home
 }
 
-proof fn last_arrival_bears_on(home: Home, messages: [Message], last: Set<Text>) {
+proof fn last_arrival_bears_on(home: Home, messages: [Message], roster: Roster, last: Set<Text>) {
   require has_last_arrivals(last, messages)
 
   claim every message in messages {
-    if route_to(home, message) == :shared {
+    if route_to(home, message, roster) == :shared {
       any later in messages {
-        last.has(later.id) and stands_for(later, message) and route_to(home, later) is not none
+        last.has(later.id)
+          and stands_for(later, message)
+          and route_to(home, later, roster) is not none
       }
     }
   }
@@ -177,7 +185,7 @@ spec fn is_filed(by_home: Map<Text, List<Attempt>>, household: Text, attempt: At
 
 spec fn belongs(attempt: Attempt, household: Text, roster: Roster, last: Set<Text>) -> Bool {
   roster.homes.get(household) is some(home)
-    and route_to(home, attempt.message) == attempt.route
+    and route_to(home, attempt.message, roster) == attempt.route
     and (attempt.route is not :shared or last.has(attempt.message.id))
 }
 
@@ -196,13 +204,14 @@ fn add_attempts(
   }
 
   addressee = roster.home_of_guardian.get(message.guardian)
+  is_placeholder = roster.is_placeholder(message.to)
   if addressee is some(household) {
-    route: Route = if roster.is_on_file(message.to, household) { :own } else { :unlisted }
+    route = addressee_route(roster.is_listed_by(message.to, household), is_placeholder)
     by_home.get_or_insert(household, []).push(Attempt { message, route })
   }
 
-  // Someone else's message matters to a home only if it arrived, and was the last to.
-  if not last.has(message.id) or receipt(message.reports) is none { return }
+  // Someone else's message matters to a home only if it was the last to arrive at a real address.
+  if is_placeholder or not last.has(message.id) or receipt(message.reports) is none { return }
   listers = roster.homes_at(message.to)
   spec before = by_home
   for at, household in listers {
@@ -219,6 +228,12 @@ fn add_attempts(
     if addressee == household { continue }
     by_home.get_or_insert(household, []).push(Attempt { message, route: :shared })
   }
+}
+
+table addressee_route(is_listed: Bool, is_placeholder: Bool) -> Route {
+  true  | false => :own
+  true  | true  => :placeholder
+  false | _     => :unlisted
 }
 
 // What the logs have to show before a home leaves the call list, however its history was built.
@@ -266,7 +281,9 @@ pub fn histories(bulletin: Bulletin, messages: [Message], roster: Roster) -> Lis
     roster.homes.get(history.household) is some(home) and identical(history.home, home)
   }
 
-  claim every history in result { are_attempts_at(history.home, history.attempts, messages) }
+  claim every history in result {
+    are_attempts_at(history.home, history.attempts, messages, roster)
+  }
 
   claim every i in 0..result.size {
     every j in 0..i { result[i].household != result[j].household }

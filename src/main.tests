@@ -213,8 +213,9 @@ test "a placeholder that many homes list doesn't swamp the call list" with scena
     }
 
     output = run_command("calls day").stdout
-    expect output.contains("105 homes: 2 reached, 101 outdated, 2 missed")
-    expect output.count("noemail@example.org (shared)") <= 100
+    expect output.contains("105 homes: 2 reached, 1 outdated, 102 missed")
+    expect output.count("noemail@example.org (shared by too many homes)") == 100
+    expect not output.contains("noemail@example.org (shared)")
   })
 }
 

@@ -152,6 +152,7 @@ fn addressee(guardian: Str, home: Home) -> Text {
 fn address_text(attempt: Attempt) -> Text {
   match attempt.route {
     :own => attempt.message.to
+    :placeholder => "{attempt.message.to} (shared by too many homes)"
     :unlisted => "{attempt.message.to} (not on file)"
     :shared => "{attempt.message.to} (shared)"
   }

@@ -23,7 +23,7 @@ pub spec fn Home.lists_key(self, key: Text) -> Bool {
   }
 }
 
-// One of the home's guardians has this phone number or email address on file, in some spelling.
+// One of the home's guardians lists this phone number or email address, in some spelling.
 pub spec fn Home.lists(self, address: Text) -> Bool {
   opaque
   address_key(address) is some(key) and @lists_key(key)
@@ -68,6 +68,10 @@ spec fn Roster.listers(self, key: Text) -> [Text] {
 pub spec fn Roster.is_in_many_homes(self, address: Text) -> Bool {
   opaque
   address_key(address) is some(key) and @listers(key).size >= 5
+}
+
+pub spec fn Roster.is_on_file(self, address: Text, home: Home) -> Bool {
+  home.lists(address) and not @is_in_many_homes(address)
 }
 
 data StudentRow { household: Filled, name: Filled, school: Filled }
@@ -209,12 +213,30 @@ pub fn Roster.homes_at(self, address: Str) -> List<Text> {
 }
 
 // Unlike `homes_at`, this is quick however many homes list the address.
-pub fn Roster.is_on_file(self, address: Str, household: Text) -> Bool {
+pub fn Roster.is_listed_by(self, address: Str, household: Text) -> Bool {
   claim result == (@homes.get(household) is some(home) and home.lists(address))
 
   address_key(address) is some(key)
     and @homes_at_address.get(key) is some(homes)
     and homes.has(household)
+}
+
+const fewest_homes_at_placeholder = 5
+
+// An address in this many homes, such as noemail@district.org or the office's phone, just fills in
+// a required field. It counts as on file for none of them.
+pub fn Roster.is_placeholder(self, address: Str) -> Bool {
+  claim result == @is_in_many_homes(address)
+
+  key = address_key(address) else return false
+  homes = @homes_at_address.get(key) else {
+    proof pigeonhole(@listers(key), household => household, [])
+    return false
+  }
+
+  proof pigeonhole(homes.keys(), household => household, @listers(key))
+  proof pigeonhole(@listers(key), household => household, homes.keys())
+  homes.size >= fewest_homes_at_placeholder
 }
 
 pub fn Roster.has_school(self, school: Str) -> Bool { @school_keys.has(school_key(school)) }

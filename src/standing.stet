@@ -4,9 +4,10 @@ import ./message { Message, Report, Version, receipt }
 
 // How a message bears on one home.
 pub type Route =
-  | own       // It went to one of the home's guardians, at an address that the home lists.
-  | unlisted  // It went to one of the home's guardians, at some other address.
-  | shared    // It went to someone else, at an address that this home lists too.
+  | own          // It went to one of the home's guardians, at an address that the home has on file.
+  | placeholder  // It went to one of them, at an address that this home and too many others list.
+  | unlisted     // It went to one of them, at an address that the home doesn't list.
+  | shared       // It went to someone else, at an address that this home has on file too.
 
 pub data Attempt { message: Message, route: Route }
 pub data Receipt { attempt: Attempt, report: Report }

@@ -42,7 +42,7 @@ test "a tie goes to the superseded version, in either order" {
 }
 
 test "a message that may not have reached the home counts only against it" {
-  route: Route = each(:shared, :unlisted)
+  route: Route = each(:shared, :unlisted, :placeholder)
   expect verdict([attempt(2, :delivered, 2, route)]) == "missed"
   expect verdict([attempt(1, :delivered, 1, route)]) == "missed"
   expect verdict([attempt(1, :delivered, 1), attempt(2, :delivered, 2, route)]) == "outdated by m1"

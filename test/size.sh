@@ -1,6 +1,7 @@
 #!/bin/sh
 # Runs the built program on a large district's day: 200,000 homes, 400,000 students, 600,000 sends.
 # The first 20,000 homes all list the same phone, as when an office's number fills a required field.
+# So those are all missed, whatever arrives there.
 set -eu
 
 mkdir day
@@ -33,10 +34,12 @@ awk 'BEGIN {
 
 start=$(date +%s)
 "$PROGRAM" calls day > calls
-grep -qx '200,000 homes: 160,000 reached, 20,000 outdated, 20,000 missed' calls
+grep -qx '200,000 homes: 144,000 reached, 18,000 outdated, 38,000 missed' calls
 [ "$(grep -c '^H[0-9]*0: MISSED' calls)" = 20000 ]
-[ "$(grep -c '^H[0-9]*1: OUTDATED' calls)" = 20000 ]
-[ "$(grep -c '^H' calls)" = 40000 ]
+[ "$(grep -c '^H[0-9]*1: OUTDATED' calls)" = 18000 ]
+[ "$(grep -c '^H' calls)" = 56000 ]
+[ "$(grep -c '(shared by too many homes)' calls)" = 40000 ]
+[ "$(grep -c 'someone else' calls)" = 0 ]
 
 "$PROGRAM" history day > history
 [ "$(grep -c '^H' history)" = 200000 ]
