@@ -17,7 +17,7 @@ const results_header = "send,time,result,note\n"
 fn joined(sends: Str, results: Str) -> Logs {
   district = read_roster(
     "household,name,school\nH1,Mia,Elm",
-    "guardian,household,name,phone,email\nana,H1,Ana,555-0101,",
+    "guardian,household,name,phone,email\nana,H1,Ana,312-555-0101,",
   )
 
   read_logs(sends, results, district, read_bulletins(announced, district))
@@ -63,7 +63,7 @@ fn stamp(minute: Small) -> Text { "2027-01-07T09:0{minute}:00.000Z" }
 fn Topic.is_known(self) -> Bool { self is :snow | :heat }
 
 fn SendLine.cells(self, id: Int) -> Text {
-  "s{id},{stamp(@minute)},{@topic.name},1,{@person.name},{@channel.name},555-0101"
+  "s{id},{stamp(@minute)},{@topic.name},1,{@person.name},{@channel.name},312-555-0101"
 }
 
 fn Written.add_sends(edit self, day: Day) {
@@ -139,25 +139,25 @@ test "every readable row is kept once, or has its warning" (day: Day) {
   expect log.warnings.map(warning => "{warning}") == files.warnings
 }
 
-const good_send = "new,2027-01-07T09:00:00Z,snow,1,ana,text,555-0101,note\n"
+const good_send = "new,2027-01-07T09:00:00Z,snow,1,ana,text,312-555-0101,note\n"
 const good_result = "new,2027-01-07T09:00:00Z,sent,note\n"
 
 // Each replaces a part of a good row, if the row has that part.
-table Flaw        | part: Str  | written_as: Str {
-  no_id           | "new"      | ""
-  no_offset       | "00Z"      | "00"
-  no_such_day     | "01-07"    | "02-30"
-  too_short       | ",note"    | ""
-  too_long        | "note"     | "note,more"
-  stray_quote     | "note"     | "no\"te"
-  no_bulletin     | "snow"     | " "
-  version_zero    | ",1,"      | ",0,"
-  unknown_version | ",1,"      | ",2,"
-  no_guardian     | "ana"      | ""
-  unknown_channel | "text"     | "fax"
-  no_address      | "555-0101" | ""
-  no_result       | "sent"     | ""
-  unknown_result  | "sent"     | "queued"
+table Flaw        | part: Str      | written_as: Str {
+  no_id           | "new"          | ""
+  no_offset       | "00Z"          | "00"
+  no_such_day     | "01-07"        | "02-30"
+  too_short       | ",note"        | ""
+  too_long        | "note"         | "note,more"
+  stray_quote     | "note"         | "no\"te"
+  no_bulletin     | "snow"         | " "
+  version_zero    | ",1,"          | ",0,"
+  unknown_version | ",1,"          | ",2,"
+  no_guardian     | "ana"          | ""
+  unknown_channel | "text"         | "fax"
+  no_address      | "312-555-0101" | ""
+  no_result       | "sent"         | ""
+  unknown_result  | "sent"         | "queued"
 }
 
 test "an unreadable row is refused at its line, wherever it is" (day: Day, position: Small) {

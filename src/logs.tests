@@ -1,12 +1,12 @@
 import ./bulletins { read_bulletins }
 import ./roster { read_roster }
 
-const text_to_ana = "s1,2027-01-07T09:00:00-06:00,snow,1,G1,text,555-0101\n"
+const text_to_ana = "s1,2027-01-07T09:00:00-06:00,snow,1,G1,text,312-555-0101\n"
 
 fn joined(sends: Str, results: Str) -> Logs {
   district = read_roster(
     "household,name,school\nH1,Mia,Elm",
-    "guardian,household,name,phone,email\nG1,H1,Ana,555-0101,",
+    "guardian,household,name,phone,email\nG1,H1,Ana,312-555-0101,",
   )
 
   known = read_bulletins(
@@ -32,7 +32,7 @@ fn refusal(sends: Str, results: Str) -> Text {
 }
 
 test "rows are put in order of time across zones, and repeats count once" {
-  sends = "s2,2027-01-07T09:30:00-06:00,snow,1,G1,call,555-0101\n" + text_to_ana + text_to_ana
+  sends = "s2,2027-01-07T09:30:00-06:00,snow,1,G1,call,312-555-0101\n" + text_to_ana + text_to_ana
   results = """
     s1,2027-01-07T09:20:00-06:00,confirmed
     s1,2027-01-07T15:10:00Z,delivered
