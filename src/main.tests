@@ -20,6 +20,12 @@ fn append(name: Str, rows: Str) {
   write_file("day/{name}", "{had}{rows}\n")
 }
 
+fn rewrite(name: Str, part: Str, replacement: Str) {
+  had = read_file("day/{name}") else panic("the example has this file")
+  expect had.count(part) == 1
+  write_file("day/{name}", had.replace(part, replacement))
+}
+
 test "the example's call list" with scenarios {
   with_example(() => {
     expect run_command("calls day") == CommandResult { stdout: expected_calls }
@@ -77,6 +83,27 @@ test "two numbers without a ; get a warning, since they hide an old version" wit
     expect calls.stderr
       == "heard: warning: guardians.csv, line 8: 312-555-0107, 312-555-0103 isn't just one phone"
         + " number or email address, so messages may not be matched to it\n"
+  })
+}
+
+test "a number without its area code gets a warning, and matches nothing" with scenarios {
+  entry = """
+    H4: MISSED
+      Child     Amir Haddad (Elm Elementary)
+      Guardian  Rana Haddad: 555-0104
+      Tried     v1 to Rana Haddad: call answered at +13125550104 (not on file)
+      Tried     v2 to Rana Haddad: text bounced at +13125550104 (not on file) -> call voicemail left at +13125550104 (not on file)
+    """
+  with_example(() => {
+    rewrite("guardians.csv", "312-555-0104", "555-0104")
+    expect run_command("calls day") == CommandResult {
+      exit_code: 3,
+      stdout: expected_calls
+        .replace("2 reached, 1 outdated, 2 missed", "1 reached, 1 outdated, 3 missed")
+        .replace("H5:", "{entry}\n\nH5:"),
+      stderr: "heard: warning: guardians.csv, line 6: 555-0104 has too few digits, so messages may"
+        + " not be matched to it\n",
+    }
   })
 }
 
