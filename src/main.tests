@@ -230,6 +230,35 @@ test "an old version at a home's address outdates it, or the row that hides this
   })
 }
 
+type Position = Int where 0 <= it <= 9
+type Losses = List<Position> where it.size <= 9
+
+test "a phone is matched while it's whole, and has a warning once it has lost any digits" (
+  losses: Losses,
+  is_spaced_out: Bool,
+  is_in_roster: Bool,
+) with scenarios {
+  whole = "3125550199"
+  var digits = whole.char_list().map(digit => "{digit}")
+  for position in losses { _ = digits.remove(position % digits.size) }
+  cell = digits.join(if is_spaced_out { " - " } else { "" })
+
+  (listed, dialed) = if is_in_roster { (cell, whole) } else { (whole, cell) }
+  place = if is_in_roster { "guardians.csv, line 8" } else { "sends.csv, line 13" }
+  with_example(() => {
+    append("guardians.csv", "G7,H4,Sami Haddad,{listed},")
+    append("sends.csv", "s12,2027-01-07T09:01:00-06:00,early-close,1,G4,text,{dialed}")
+    append("results.csv", "s12,2027-01-07T10:30:00-06:00,delivered")
+    calls = run_command("calls day")
+    if losses.is_empty() {
+      expect calls.exit_code == 0 and calls.stdout.contains("H4: OUTDATED")
+    } else {
+      reason = "{cell} has too few digits, so messages may not be matched to it"
+      expect (calls.exit_code, calls.stderr) == (3, "heard: warning: {place}: {reason}\n")
+    }
+  })
+}
+
 test "a placeholder that many homes list doesn't swamp the call list" with scenarios {
   with_example(() => {
     for n in 0..100 {
