@@ -17,9 +17,6 @@ SPEC.md leaves these open. Each has the answer that the program gives today.
 - **Does a call to a main number reach a guardian who's at an extension of it?** No.
   `312-555-0104 x12` doesn't match a call to `312-555-0104`, so that call can't clear the home, and
   someone else's old version there can't outdate it. The row gets a warning.
-- **Should a number without its area code match?** It doesn't, and there's no warning. If the roster
-  has `555-0104`, a text to `312-555-0104` can't clear the home, and someone else's old version there
-  can't outdate it. The alternative is to give the program the district's area code.
 - **Should a slip in the roster get a warning?** It gets none. If a child's school is misspelled, or a
   home is in guardians.csv alone, and nobody there was sent the bulletin, that home isn't on the
   list. Catching it would take a list of schools, and would warn of every family that has left.
@@ -77,6 +74,9 @@ SPEC.md leaves these open. Each has the answer that the program gives today.
 - So does a phone or an email, in guardians.csv or sends.csv, that isn't just one address: two
   without a `;`, an extension, `Kim <kim@example.org>`, or too many digits for a North American
   number with no `+` or 0 in front. It's still matched as it's written.
+- Any other phone there with one to nine digits and no `+` gets a warning that it has too few. It's
+  matched as it's written too, so `555-0104` isn't `312-555-0104`. Whatever has a digit and no `@` is
+  taken for a phone, in any of those columns.
 - A row whose cells are all blank is skipped.
 - These are refused: a needed column that's there twice, two different sends with one id, a version
   that's listed twice, a send of a version that bulletins.csv lacks, a school that no student

@@ -265,15 +265,19 @@ pub fn address_key(address: Str) -> Text? {
   if digits.size == 11 and digits.starts_with("1") { digits[1..] } else { digits }
 }
 
-// Whatever else is written with an address becomes part of its key, which then matches nothing. So
-// an old version could arrive there without leaving the home outdated.
+// An address that's written with something else, or without its area code, has a key that matches
+// nothing. So an old version could arrive there without leaving the home outdated.
 pub fn address_warning(address: Str, place: sheet.Place) -> Problem? {
+  place.problem("{address} {try address_flaw(address)}, so messages may not be matched to it")
+}
+
+fn address_flaw(address: Str) -> Text? {
   key = try address_key(address)
-  is_one = if key.has('@') { is_one_email(key) } else { is_one_phone(address, key) }
-  if is_one { return none }
-  place.problem(
-    "{address} isn't just one phone number or email address, so messages may not be matched to it"
-  )
+  is_email = key.has('@')
+  is_one = if is_email { is_one_email(key) } else { is_one_phone(address, key) }
+  if not is_one { return "isn't just one phone number or email address" }
+  if not is_email and key.size < 10 and not address.has('+') { return "has too few digits" }
+  none
 }
 
 const around_emails = ascii_set(" \t\r\n<>()[],:;/#\"")

@@ -45,7 +45,7 @@ fn warning_lines(address: Str) -> List<Int> {
 
 test "one address gets no warning, however it's spelled" {
   phone = each(
-    "555-0101",
+    "+298 123456",
     "+1 (312) 555-0101",
     "312/555\u{2013}0101",
     "cell: 312.555.0101 (evenings, weekends)",
@@ -55,12 +55,25 @@ test "one address gets no warning, however it's spelled" {
     "n/a",
   )
   expect warning_lines(phone) == []
-  expect warning_lines(each("O'Neil+school@example.org", "zoë_2@mail.example.org")) == []
+  expect warning_lines(each("O'Neil+school@example.org", "zoë_2@mail.example.org", "a1@b.co")) == []
 }
 
 test "a number with digits that aren't its own gets a warning" {
   phone = each("3125550101.0", "1.31E+10", "+1 312 555 0101 12", "555-0101 x12", "555-0101/0102")
   expect warning_lines(phone) == [2]
+}
+
+test "a short number gets one warning, which is that it's unclear if it's that too" {
+  (phone, flaw) = each(
+    ("0", "has too few digits"),
+    ("555-0101", "has too few digits"),
+    ("cell: (312) 555-010", "has too few digits"),
+    ("555-0101 x12", "isn't just one phone number or email address"),
+  )
+  roster = read_roster(students, header + "G1,H1,Ana,312-555-0102; {phone},")
+  expect roster.warnings.map(warning => "{warning}")
+    == ["guardians.csv, line 2: {phone} {flaw}, so messages may not be matched to it"]
+  expect roster.homes_at(phone) == ["H1"]
 }
 
 test "a further row adds to a guardian's addresses, and repeats none" {
