@@ -26,6 +26,13 @@ fn rewrite(name: Str, part: Str, replacement: Str) {
   write_file("day/{name}", had.replace(part, replacement))
 }
 
+// The example's call list, once one more of its homes counts as reached.
+fn calls_without(household: Str, counts: Str) -> Text {
+  entries = expected_calls.trim_suffix("\n").split_text("\n\n")
+  kept = entries.filter(entry => not entry.starts_with(household)).join("\n\n")
+  "{kept.replace("2 reached, 1 outdated, 2 missed", counts)}\n"
+}
+
 test "the example's call list" with scenarios {
   with_example(() => {
     expect run_command("calls day") == CommandResult { stdout: expected_calls }
@@ -104,6 +111,27 @@ test "a number without its area code gets a warning, and matches nothing" with s
       stderr: "heard: warning: guardians.csv, line 6: 555-0104 has too few digits, so messages may"
         + " not be matched to it\n",
     }
+  })
+}
+
+test "a log that's cut short gets a warning, and its last row counts as written" with scenarios {
+  with_example(() => {
+    rewrite("results.csv", "voicemail_full\n", "voicemail")
+    expect run_command("calls day") == CommandResult {
+      exit_code: 3,
+      stdout: calls_without("H2", "3 reached, 1 outdated, 1 missed"),
+      stderr: "heard: warning: results.csv, line 13: this line has no line break, so the file may"
+        + " be cut short\n",
+    }
+  })
+}
+
+test "the files that aren't logs need no last line break" with scenarios {
+  with_example(() => {
+    rewrite("students.csv", "Ash High\n", "Ash High")
+    rewrite("guardians.csv", "312-555-0106,\n", "312-555-0106,")
+    rewrite("bulletins.csv", "\"\n", "\"")
+    expect run_command("calls day") == CommandResult { stdout: expected_calls }
   })
 }
 
