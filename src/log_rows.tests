@@ -212,3 +212,26 @@ test "no lost or changed character makes a row vanish in silence" {
     expect not loses_a_row_in_silence(sends, "{results[..at]}{stray}{results[at + 1..]}", 4)
   }
 }
+
+test "a log that's cut inside a line is refused, or has a warning at that line" (
+  day: Day,
+  is_sends: Bool,
+  position: Small,
+) {
+  files = written(day)
+  (file, rows) = if is_sends { ("sends.csv", files.sends) } else { ("results.csv", files.results) }
+  at = position % rows.size
+  for size in 1..=rows[at].size {
+    left = rows[..at].join("") + rows[at][..size]
+    (sends, results) = if is_sends { (left, results_header) } else { (files.sends.join(""), left) }
+    log = joined(sends, results) catch problem {
+      expect problem.place.file == file and not left.ends_with("\n")
+      continue
+    }
+
+    warning =
+      "{next_place(file, [left])}: this line has no line break, so the file may be cut short"
+    expected: List<Text> = if left.ends_with("\n") { [] } else { [warning] }
+    expect log.warnings.map(each => "{each}").filter(each => each.contains("cut short")) == expected
+  }
+}
