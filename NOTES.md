@@ -24,9 +24,6 @@ SPEC.md leaves these open. Each has the answer that the program gives today.
   logged as delivered next year outranks an old version that really came after it.
 - **Should a send of an unknown bulletin stop the run?** It only gets a warning, since logs hold other
   notices too. So a mistyped id on a late old version leaves its home off the list.
-- **Can an export be read while it's still being written?** Nothing shows that a file was cut short.
-  Its last rows are just absent, and `voicemail_full` cut to `voicemail` counts as received. The
-  alternative is to warn of a file with no final line break, as some that are edited by hand have.
 
 ## Rules that must always hold
 1. A message that was merely sent never counts as received.
@@ -77,6 +74,9 @@ SPEC.md leaves these open. Each has the answer that the program gives today.
 - Any other phone there with one to nine digits and no `+` gets a warning that it has too few. It's
   matched as it's written too, so `555-0104` isn't `312-555-0104`. Whatever has a digit and no `@` is
   taken for a phone, in any of those columns.
+- The last line of sends.csv or results.csv gets a warning if it has no line break, unless it's only
+  white space. That goes for a header and a line of commas too. Its row still counts as written, or
+  is refused if it can't be read. The other three files get no such warning.
 - A row whose cells are all blank is skipped.
 - These are refused: a needed column that's there twice, two different sends with one id, a version
   that's listed twice, a send of a version that bulletins.csv lacks, a school that no student

@@ -225,7 +225,8 @@ test "a log that's cut inside a line is refused, or has a warning at that line" 
     left = rows[..at].join("") + rows[at][..size]
     (sends, results) = if is_sends { (left, results_header) } else { (files.sends.join(""), left) }
     log = joined(sends, results) catch problem {
-      expect problem.place.file == file and not left.ends_with("\n")
+      expect problem.place.file == file
+      expect not left.ends_with("\n") or problem.reason == "a quote isn't closed"
       continue
     }
 
@@ -234,4 +235,12 @@ test "a log that's cut inside a line is refused, or has a warning at that line" 
     expected: List<Text> = if left.ends_with("\n") { [] } else { [warning] }
     expect log.warnings.map(each => "{each}").filter(each => each.contains("cut short")) == expected
   }
+}
+
+test "a blank last line needs no line break, but a row of blank cells may have been cut" {
+  blank = each(" ", "\t ", "\n  ")
+  expect joined(sends_header + good_send + blank, results_header + blank).warnings == []
+  expect joined(sends_header + good_send + ",,", results_header + ",,").warnings
+      .map(warning => (warning.place.file, warning.place.line))
+    == [("sends.csv", 3), ("results.csv", 2)]
 }

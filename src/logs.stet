@@ -46,7 +46,10 @@ pub fn read_logs(sends: Str, results: Str, roster: Roster, bulletins: Map<Text, 
     joiner.add_send(row, place, roster, bulletins)
   })
 
+  joiner.warn_if_cut_short("sends.csv", sends)
+
   sheet.each_row<ResultRow>("results.csv", results, (row, place) => joiner.add_result(row, place))
+  joiner.warn_if_cut_short("results.csv", results)
 
   Logs { by_bulletin: by_bulletin(take joiner.sends), warnings: joiner.warnings }
 }
@@ -208,6 +211,15 @@ fn Joiner.add_result(edit self, row: ResultRow, place: Place) {
   }
 
   send.message.reports.push(Report { at, outcome: row.outcome })
+}
+
+// What's left of a row may still be readable, as when voicemail_full is cut to voicemail.
+fn Joiner.warn_if_cut_short(edit self, file: Str, text: Str) {
+  last_line = text.cut_last('\n').1 else text
+  if last_line.is_blank() { return }
+
+  place = Place { file, line: text.count("\n") + 1 }
+  @warnings.push(place.problem("this line has no line break, so the file may be cut short"))
 }
 
 // A call can't be "delivered", since that doesn't say whether anyone or anything picked up.

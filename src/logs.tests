@@ -16,7 +16,7 @@ fn joined(sends: Str, results: Str) -> Logs {
 
   read_logs(
     "send,time,bulletin,version,guardian,channel,to\n{sends}",
-    "send,time,result\n{results}",
+    "send,time,result\n{results}\n",
     district,
     known,
   )
