@@ -135,6 +135,28 @@ test "the files that aren't logs need no last line break" with scenarios {
   })
 }
 
+test "a result dated over a week after its send gets a warning, and still counts" with scenarios {
+  late = each("2028-01-07T16:01:05Z", "2027-01-14T16:01:01Z")
+  with_example(() => {
+    rewrite("results.csv", "s7,2027-01-07T16:01:05Z", "s7,{late}")
+    expect run_command("calls day") == CommandResult {
+      exit_code: 3,
+      stdout: calls_without("H3", "3 reached, 0 outdated, 2 missed"),
+      stderr: "heard: warning: results.csv, line 6: this result is dated more than 7 days after s7"
+        + " was sent\n",
+    }
+  })
+}
+
+test "a result just a week late, and a short number from abroad, get no warning" with scenarios {
+  with_example(() => {
+    rewrite("results.csv", "s7,2027-01-07T16:01:05Z", "s7,2027-01-14T16:01:00Z")
+    rewrite("guardians.csv", "312-555-0106,\n", "+298 123456; n/a,")
+    expect run_command("calls day")
+      == CommandResult { stdout: calls_without("H3", "3 reached, 0 outdated, 2 missed") }
+  })
+}
+
 test "warnings aren't lost when the reader of the list stops early" with scenarios {
   with_example(() => {
     append("results.csv", "s99,2027-01-07T16:20:00Z,delivered")
