@@ -1,5 +1,6 @@
 // Rule 7, on generated logs: every row is kept, gets a warning at its line, or is refused there.
 
+import time
 import ./bulletins { read_bulletins }
 import ./logs { Logs, read_logs }
 import ./message { Channel, Outcome }
@@ -243,4 +244,38 @@ test "a blank last line needs no line break, but a row of blank cells may have b
   expect joined(sends_header + good_send + ",,", results_header + ",,").warnings
       .map(warning => (warning.place.file, warning.place.line))
     == [("sends.csv", 3), ("results.csv", 2)]
+}
+
+table Unit | length: Duration {
+  ms       | 1ms
+  second   | 1s
+  hour     | 1h
+  week     | 168h
+  year     | 8760h
+}
+
+type Slip = Int where -3 <= it <= 3
+type Year = Int where 1990 <= it <= 2090  // Most are far from the clock's.
+
+test "a result is kept, and has a warning unless it's dated in the week after its own send" (
+  year: Year,
+  slip: Slip,
+  unit: Unit,
+  outcome: Outcome,
+) {
+  sent = "{year}-01-07T03:00:00-06:00"
+  sent_at = time.parse(sent) else panic("every year has this day")
+  channel = if outcome is :delivered { "text" } else { "call" }
+  sends = "{sends_header}{good_send}s1,{sent},snow,1,ana,{channel},312-555-0101,\n"
+  for edge in [0h, 168h] {
+    delay = edge + unit.length * slip
+    row = "s1,{sent_at + delay},{outcome.name}"
+    log = joined(sends, "{results_header}{row},\n")
+    expect kept_rows(log).has(row)
+
+    how = if delay < 0h { "before" } else { "more than 7 days after" }
+    warning = "results.csv, line 2: this result is dated {how} s1 was sent"
+    expected: List<Text> = if 0h <= delay <= 168h { [] } else { [warning] }
+    expect log.warnings.map(each => "{each}") == expected
+  }
 }

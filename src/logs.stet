@@ -190,6 +190,12 @@ fn Joiner.add_result(edit self, row: ResultRow, place: Place) {
     }
   }
 
+  // One that's added gets a warning exactly when it isn't dated in the week after its send.
+  claim if succeeds and (old @sends).get(row.send) is some(had) {
+    delay = sheet.read_time(row.time, place).0 - had.message.sent_at
+    @warnings.size == (old @warnings).size + if 0h <= delay <= 168h { 0 } else { 1 }
+  }
+
   claim warns_only_at(old @warnings, @warnings, place)
   claim every other: Text {
     other == row.send or @sends.get(other) == (old @sends).get(other)
