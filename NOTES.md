@@ -20,8 +20,6 @@ SPEC.md leaves these open. Each has the answer that the program gives today.
 - **Should a slip in the roster get a warning?** It gets none. If a child's school is misspelled, or a
   home is in guardians.csv alone, and nobody there was sent the bulletin, that home isn't on the
   list. Catching it would take a list of schools, and would warn of every family that has left.
-- **Should a result that's dated in the future count?** It does, with no warning. A correction that's
-  logged as delivered next year outranks an old version that really came after it.
 - **Should a send of an unknown bulletin stop the run?** It only gets a warning, since logs hold other
   notices too. So a mistyped id on a late old version leaves its home off the list.
 
@@ -66,8 +64,9 @@ SPEC.md leaves these open. Each has the answer that the program gives today.
 - Times are shown at the offset of the current version's `issued` time. They aren't compared with
   the clock.
 - A repeated row in sends.csv or results.csv counts once.
-- These get a warning: a result for an unknown send, a result dated before its send (which still
-  counts), a send to an unknown guardian, and the first send of an unknown bulletin.
+- These get a warning: a result for an unknown send, a result dated before its send or more than 168
+  hours after it (which still counts), a send to an unknown guardian, and the first send of an
+  unknown bulletin.
 - So does a phone or an email, in guardians.csv or sends.csv, that isn't just one address: two
   without a `;`, an extension, `Kim <kim@example.org>`, or too many digits for a North American
   number with no `+` or 0 in front. It's still matched as it's written.

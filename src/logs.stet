@@ -214,6 +214,8 @@ fn Joiner.add_result(edit self, row: ResultRow, place: Place) {
 
   if at < send.message.sent_at {
     @warnings.push(place.problem("this result is dated before {row.send} was sent"))
+  } else if at - send.message.sent_at > 7 * 24h {
+    @warnings.push(place.problem("this result is dated more than 7 days after {row.send} was sent"))
   }
 
   send.message.reports.push(Report { at, outcome: row.outcome })
