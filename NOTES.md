@@ -1,27 +1,7 @@
 # Notes
 
 ## Open questions
-SPEC.md leaves these open. Each has the answer that the program gives today.
-
-- **What do the district's logs look like?** No format is given, so the program reads five CSV
-  files of its own design. A vendor's export has to be mapped onto them.
-- **Does a voicemail count as received?** One that was left does, like a text that was delivered
-  and may be unread. A full mailbox doesn't.
-- **Does one message to a phone that two homes share reach both?** No. It clears only the home of
-  the guardian it was sent to, since an extra call costs less than a missed family. But if it was a
-  superseded version, it can put the other home back on the call list.
-- **Does a late confirmation change which version came last?** No, since SPEC.md goes by the latest
-  delivery. A confirmation dates a message only if the log has no delivery for it.
-- **Can a correction apply to some of a bulletin's schools?** No. A version replaces the whole
-  bulletin, for every school that any version named. News that differs by school is two bulletins.
-- **Does a call to a main number reach a guardian who's at an extension of it?** No.
-  `312-555-0104 x12` doesn't match a call to `312-555-0104`, so that call can't clear the home, and
-  someone else's old version there can't outdate it. The row gets a warning.
-- **Should a slip in the roster get a warning?** It gets none. If a child's school is misspelled, or a
-  home is in guardians.csv alone, and nobody there was sent the bulletin, that home isn't on the
-  list. Catching it would take a list of schools, and would warn of every family that has left.
-- **Should a send of an unknown bulletin stop the run?** It only gets a warning, since logs hold other
-  notices too. So a mistyped id on a late old version leaves its home off the list.
+There are none.
 
 ## Rules that must always hold
 1. A message that was merely sent never counts as received.
@@ -37,9 +17,18 @@ SPEC.md leaves these open. Each has the answer that the program gives today.
    puts on it any home but the addressee's.
 
 ## Other rules
+- The program reads five CSV files of its own design. A vendor's export has to be mapped onto them.
+- A voicemail that was left counts as received, like a text that was delivered and may be unread. A
+  full mailbox doesn't.
+- A confirmation dates a message only if the log has no delivery for it, so a late one doesn't change
+  which version was delivered last.
+- A version replaces the whole bulletin, for every school that any version named. News that differs
+  by school is two bulletins.
 - A guardian belongs to one household, and a roster that puts one in two is refused. Further rows
   for the same guardian add phones and emails.
-- A message to an address that the guardian's home doesn't list is treated like one to a shared
+- A message to an address that two to four homes share clears only the home of the guardian it was
+  sent to. But if it was a superseded version, it can put the others back on the call list.
+ home doesn't list is treated like one to a shared
   phone: it can't clear the home, but can leave it outdated.
 - An address that five or more households list in guardians.csv is a placeholder, and is on file for
   none of them. Every household counts once, whatever its schools, and even if it has no student.
@@ -51,12 +40,14 @@ SPEC.md leaves these open. Each has the answer that the program gives today.
 - If a current and a superseded version arrive at the same instant, the home is outdated. If a
   delivery and its bounce do, the message wasn't received.
 - A home at none of a bulletin's schools is tracked too, if one of its guardians was sent it.
+- A misspelled school in students.csv gets no warning, and nor does a home that's in guardians.csv
+  alone. Either can leave a home off the list, if nobody there was sent the bulletin.
 - Phone numbers match by their digits, without the 1 that begins an 11-digit number. Emails and
   school names match in any case. Ids have to match exactly.
 - A send is a fallback if that guardian hadn't yet received that version, and an earlier message of
   it had failed or had gone a minute without arriving. On the same channel it's called a retry.
-  Only the results dated up to the send count for this. Sends of one instant are taken in the
-  alphabetical order of their ids.
+  Only the results dated up to the send count for this, at any address, on file or not. Sends of one
+  instant are taken in the alphabetical order of their ids.
 - A home's history shows someone else's message to a shared address only if it was the last to bring
   its version there, and doesn't name them. Of several at one instant, it's the first that was sent.
 - The call list has missed homes first, and then outdated ones, each in the order of students.csv.
@@ -66,10 +57,12 @@ SPEC.md leaves these open. Each has the answer that the program gives today.
 - A repeated row in sends.csv or results.csv counts once.
 - These get a warning: a result for an unknown send, a result dated before its send or more than 168
   hours after it (which still counts), a send to an unknown guardian, and the first send of an
-  unknown bulletin.
-- So does a phone or an email, in guardians.csv or sends.csv, that isn't just one address: two
+  unknown bulletin. That bulletin's sends are left out, so a mistyped id on a late old version leaves
+  its home off the list.
+- A phone or an email, in guardians.csv or sends.csv, gets a warning if it isn't just one address: two
   without a `;`, an extension, `Kim <kim@example.org>`, or too many digits for a North American
-  number with no `+` or 0 in front. It's still matched as it's written.
+  number with no `+` or 0 in front. It's still matched as it's written, so `312-555-0104 x12` doesn't
+  match a call to `312-555-0104`.
 - Any other phone there with one to nine digits and no `+` gets a warning that it has too few. It's
   matched as it's written too, so `555-0104` isn't `312-555-0104`. Whatever has a digit and no `@` is
   taken for a phone, in any of those columns.
