@@ -136,8 +136,8 @@ pub proof fn placeholder_counts_only_against_its_addressee(
   claim has == had or roster.home_of_guardian.get(added.guardian) == household
 
   placeholder_only_adds_a_need(bulletin, before, after, roster, household, added)
-  who_is_called(bulletin, before, roster, household)
-  who_is_called(bulletin, after, roster, household)
+  who_is_called(bulletin, before, roster, household)  // So `had` is 1 just if a call was needed,
+  who_is_called(bulletin, after, roster, household)   // and `has` just if one is needed now.
 }
 
 proof fn placeholder_only_adds_a_need(
