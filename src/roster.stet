@@ -268,7 +268,8 @@ pub fn address_key(address: Str) -> Text? {
 // An address that's written with something else, or without its area code, has a key that matches
 // nothing. So an old version could arrive there without leaving the home outdated.
 pub fn address_warning(address: Str, place: sheet.Place) -> Problem? {
-  place.problem("{address} {try address_flaw(address)}, so messages may not be matched to it")
+  flaw = try address_flaw(address)
+  place.problem("{address} {flaw}, so messages may not be matched to it")
 }
 
 fn address_flaw(address: Str) -> Text? {
