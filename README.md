@@ -116,4 +116,4 @@ model (src/report_model.tests). Generated and damaged logs check that each row i
 refused at its line, and that no cut inside a line goes unnoticed (src/log_rows.tests).
 
 The program only reads the folder that it's given, which is enforced as it runs. A day with 200,000
-homes and 600,000 sends takes 3 to 4 seconds and 1.1 GB of memory.
+homes and 600,000 sends takes about 5 seconds and 1.1 GB of memory.
