@@ -28,7 +28,7 @@ There are none.
   for the same guardian add phones and emails.
 - A message to an address that two to four homes share clears only the home of the guardian it was
   sent to. But if it was a superseded version, it can put the others back on the call list.
- home doesn't list is treated like one to a shared
+- A message to an address that the guardian's home doesn't list is treated like one to a shared
   phone: it can't clear the home, but can leave it outdated.
 - An address that five or more households list in guardians.csv is a placeholder, and is on file for
   none of them. Every household counts once, whatever its schools, and even if it has no student.
