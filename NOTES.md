@@ -13,11 +13,17 @@ There are none.
 5. Siblings in one home make one entry, whichever schools they attend.
 6. A home that got the current version last, at an address on file, isn't called.
 7. A log row that can't be read or placed is never dropped in silence.
-8. No message to an address that five or more homes list ever takes a home off the call list, or
-   puts on it any home but the addressee's.
+8. No message or office voicemail to an address that five or more homes list ever takes a home off
+   the call list, or puts on it any home but the addressee's. A home that staff told is another
+   matter: it received that version, whatever the phone.
+9. Recording a contact never loses or alters another, whatever its note holds, even when several
+   staff record at once.
+10. A contact clears only its own home, and only with the current version. A superseded version that
+    arrives later puts that home back on the list.
+11. Without office.csv, the reports go by the other five files alone. Neither ever writes anything.
 
 ## Other rules
-- The program reads five CSV files of its own design. A vendor's export has to be mapped onto them.
+- The program reads CSV files of its own design. A vendor's export has to be mapped onto them.
 - A voicemail that was left counts as received, like a text that was delivered and may be unread. A
   full mailbox doesn't.
 - A confirmation dates a message only if the log has no delivery for it, so a late one doesn't change
@@ -39,9 +45,10 @@ There are none.
   placeholder address.
 - If a current and a superseded version arrive at the same instant, the home is outdated. If a
   delivery and its bounce do, the message wasn't received.
-- A home at none of a bulletin's schools is tracked too, if one of its guardians was sent it.
+- A home at none of a bulletin's schools is tracked too, if one of its guardians was sent it or the
+  office contacted it, with any result.
 - A misspelled school in students.csv gets no warning, and nor does a home that's in guardians.csv
-  alone. Either can leave a home off the list, if nobody there was sent the bulletin.
+  alone. Either can leave a home off the list, if nobody there was sent the bulletin or contacted.
 - Phone numbers match by their digits, without the 1 that begins an 11-digit number. Emails and
   school names match in any case. Ids have to match exactly.
 - A send is a fallback if that guardian hadn't yet received that version, and an earlier message of
@@ -52,24 +59,44 @@ There are none.
   its version there, and doesn't name them. Of several at one instant, it's the first that was sent.
 - The call list has missed homes first, and then outdated ones, each in the order of students.csv.
   Each bulletin has its own list.
-- Times are shown at the offset of the current version's `issued` time. They aren't compared with
-  the clock.
+- Times are shown at the offset of the current version's `issued` time. The reports never compare
+  them with the clock.
 - A repeated row in sends.csv or results.csv counts once.
 - These get a warning: a result for an unknown send, a result dated before its send or more than 168
   hours after it (which still counts), a send to an unknown guardian, and the first send of an
   unknown bulletin. That bulletin's sends are left out, so a mistyped id on a late old version leaves
   its home off the list.
-- A phone or an email, in guardians.csv or sends.csv, gets a warning if it isn't just one address: two
-  without a `;`, an extension, `Kim <kim@example.org>`, or too many digits for a North American
-  number with no `+` or 0 in front. It's still matched as it's written, so `312-555-0104 x12` doesn't
-  match a call to `312-555-0104`.
+- A phone or an email, in guardians.csv, sends.csv or office.csv, gets a warning if it isn't just one
+  address: two without a `;`, an extension, `Kim <kim@example.org>`, or too many digits for a North
+  American number with no `+` or 0 in front. It's still matched as it's written, so
+  `312-555-0104 x12` doesn't match a call to `312-555-0104`.
 - Any other phone there with one to nine digits and no `+` gets a warning that it has too few. It's
   matched as it's written too, so `555-0104` isn't `312-555-0104`. Whatever has a digit and no `@` is
   taken for a phone, in any of those columns.
-- The last line of sends.csv or results.csv gets a warning if it has no line break, unless it's only
-  white space. That goes for a header and a line of commas too. Its row still counts as written, or
-  is refused if it can't be read. The other three files get no such warning.
+- The last line of sends.csv, results.csv or office.csv gets a warning if it has no line break,
+  unless it's only white space. That goes for a header and a line of commas too. Its row still counts
+  as written, or is refused if it can't be read. The other three files get no such warning.
 - A row whose cells are all blank is skipped.
 - These are refused: a needed column that's there twice, two different sends with one id, a version
   that's listed twice, a send of a version that bulletins.csv lacks, a school that no student
   attends, a result that doesn't suit its channel, and a file of students or bulletins with no rows.
+- The office's `told` gives that version to its own home, even with no guardian on file, and affects
+  no other. Its `voicemail` counts like a call's voicemail to the home's guardian at that phone. Its
+  `no_answer`, `busy` and `voicemail_full` never count as received.
+- Contacts and messages are weighed together by time. If several that could be a home's receipt came
+  at one instant, its first line shows a message before a contact, and the first contact in the file.
+- Contacts play no part in fallbacks, or in which of other people's messages a home is shown.
+- Contacts are shown in order of time, after the logs' events of the same instant, and those of one
+  instant keep the file's order.
+- Another home shows a contact only if it's a superseded version's voicemail at a phone that it has
+  on file. It shows every such one, marked `(shared)` and without the note.
+- A row of office.csv is a repeat if it has the same instant and the same other seven cells, apart
+  from white space around them. It counts once, where it first appears.
+- Each row of office.csv for an unknown home or bulletin, or dated before its version was issued, is
+  left out with a warning. One with an unknown version or result, an unreadable time or a blank
+  required cell is refused, even if it would have been left out. So is an office.csv that's empty or
+  lacks any of its eight columns.
+- `record` adds no row that would be refused or left out, or that's in the future. It does add a
+  repeat, and one with a doubtful phone. A blank `--phone` is the same as none.
+- `record` writes the time at the offset of the current version's `issued` time, and keeps fractions
+  of a second. It leaves any other columns of office.csv blank.
