@@ -10,12 +10,12 @@ pub data Edition { version: Version, issued: Moment, offset: time.Offset, text: 
 
 pub type Bulletin {
   pub readonly current: Edition,
-  versions: Set<Int> = Set(),
+  pub readonly issued: Map<Int, Moment> = Map(),  // by version
   is_for_all: Bool = false,
   school_keys: Set<Text> = Set(),
 }
   // The current version is the highest, whatever the order of the rows.
-  claim every version in @versions { version <= @current.version }
+  claim every version, _ in @issued { version <= @current.version }
 
 data BulletinRow { bulletin: Filled, version: Version, issued: Text, schools: Text, text: Filled }
 BulletinRow is csv.Csv
@@ -69,6 +69,20 @@ fn add_row(edit bulletins: Map<Text, Bulletin>, row: BulletinRow, roster: Roster
     }
   }
 
+  // Each version keeps the time that its own row gives.
+  claim if succeeds and bulletins.get(row.bulletin) is some(now) {
+    every version: Int {
+      now.issued.get(version)
+        == if version == row.version {
+          some(sheet.read_time(row.issued, place).0)
+        } else if (old bulletins).get(row.bulletin) is some(had) {
+          had.issued.get(version)
+        } else {
+          none
+        }
+    }
+  }
+
   claim every other: Text {
     other == row.bulletin or identical(bulletins.get(other), (old bulletins).get(other))
   }
@@ -86,13 +100,13 @@ fn add_row(edit bulletins: Map<Text, Bulletin>, row: BulletinRow, roster: Roster
 
 fn Bulletin.add_edition(edit self, edition: Edition) {
   if edition.version > @current.version { @current = edition }
-  @versions.add(edition.version)
+  @issued[edition.version] = edition.issued
 }
 
 // A school stays once any version has named it, since its families need to hear that it was
 // dropped. A misspelled one is refused, or its homes would be missing from the call list.
 fn Bulletin.add_schools(edit self, schools: [Text], roster: Roster, place: Place) {
-  claim @current == old @current
+  claim @current == old @current and @issued == old @issued
   claim if succeeds {
     every key: Text {
       @covers(key) == ((old self).covers(key) or names(schools, key))
@@ -118,7 +132,7 @@ fn Bulletin.add_schools(edit self, schools: [Text], roster: Roster, place: Place
   }
 }
 
-pub fn Bulletin.has_version(self, version: Version) -> Bool { @versions.has(version) }
+pub fn Bulletin.has_version(self, version: Version) -> Bool { @issued.has(version) }
 
 pub spec fn Bulletin.covers(self, key: Text) -> Bool { @is_for_all or @school_keys.has(key) }
 

@@ -221,13 +221,8 @@ fn Joiner.add_result(edit self, row: ResultRow, place: Place) {
   send.message.reports.push(Report { at, outcome: row.outcome })
 }
 
-// What's left of a row may still be readable, as when voicemail_full is cut to voicemail.
 fn Joiner.warn_if_cut_short(edit self, file: Str, text: Str) {
-  last_line = text.cut_last('\n').1 else text
-  if last_line.is_blank() { return }
-
-  place = Place { file, line: text.count("\n") + 1 }
-  @warnings.push(place.problem("this line has no line break, so the file may be cut short"))
+  if sheet.cut_short_warning(file, text) is some(warning) { @warnings.push(warning) }
 }
 
 // A call can't be "delivered", since that doesn't say whether anyone or anything picked up.

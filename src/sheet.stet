@@ -79,6 +79,15 @@ fn cell_reason(bad: csv.RecordError) -> Text {
   "{bad.column}: {bad.message}{hint}"
 }
 
+// What's left of a row may still be readable, as when voicemail_full is cut to voicemail.
+pub fn cut_short_warning(file: Str, text: Str) -> Problem? {
+  last_line = text.cut_last('\n').1 else text
+  if last_line.is_blank() { return none }
+
+  place = Place { file, line: text.count("\n") + 1 }
+  place.problem("this line has no line break, so the file may be cut short")
+}
+
 // Splits a cell such as "Elm; Oak".
 pub fn items(cell: Str) -> List<Text> {
   cell.split(';').map(item => copy unicode.trim(item)).filter(item => not item.is_empty())
