@@ -3,7 +3,7 @@
 import ./bulletins { Bulletin }
 import ./message { Message, Version, receipt }
 import ./roster { Home, Roster, address_key, school_key }
-import ./standing { Attempt, Route, Standing, standing }
+import ./standing { Attempt, Receipt, Route, Standing, receipts, standing }
 
 pub data History { household: Text, home: Home, attempts: List<Attempt>, standing: Standing }
 
@@ -237,22 +237,17 @@ table addressee_route(is_listed: Bool, is_placeholder: Bool) -> Route {
 }
 
 // What the logs have to show before a home leaves the call list, however its history was built.
-spec fn is_cleared_by(
-  message: Message,
-  household: Text,
-  current: Version,
-  messages: [Message],
-  roster: Roster,
-) -> Bool {
-  messages.has(message)
-    and is_sent_to(message, household, roster)
-    and message.version == current
-    and receipt(message.reports) is some(heard)
+spec fn is_cleared_by(last: Receipt, household: Text, messages: [Message], roster: Roster) -> Bool {
+  (any message in messages {
+    is_sent_to(message, household, roster)
+      and message.version == last.version
+      and receipt(message.reports)?.at == last.at
+  })
     and every other in messages {
       if is_sent_to(other, household, roster)
-          and other.version != current
+          and other.version != last.version
           and receipt(other.reports) is some(stale) {
-        stale.at < heard.at
+        stale.at < last.at
       }
     }
 }
@@ -290,14 +285,13 @@ pub fn histories(bulletin: Bulletin, messages: [Message], roster: Roster) -> Lis
   }
 
   claim every history in result {
-    history.standing == standing(history.attempts, bulletin.current.version)
+    history.standing == standing(receipts(history.attempts), bulletin.current.version)
   }
 
   claim every history in result {
     if history.standing is :reached(last) {
-      is_cleared_by(
-        last.attempt.message, history.household, bulletin.current.version, messages, roster,
-      )
+      last.version == bulletin.current.version
+        and is_cleared_by(last, history.household, messages, roster)
     }
   }
 
@@ -312,7 +306,7 @@ pub fn histories(bulletin: Bulletin, messages: [Message], roster: Roster) -> Lis
         household,
         home,
         attempts,
-        standing: standing(attempts, bulletin.current.version),
+        standing: standing(receipts(attempts), bulletin.current.version),
       })
     }
   }

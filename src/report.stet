@@ -65,9 +65,11 @@ fn verdict(history: History, current: Edition) -> Text {
 }
 
 fn receipt_text(last: Receipt, current: Edition) -> Text {
-  message = last.attempt.message
-  how = "{message.channel.name} {last.report.outcome.label}"
-  "version {message.version} at {local_time(last.report.at, current)} ({how})"
+  how = match last.means {
+    :logged(channel, outcome) => "{channel.name} {outcome.label}"
+  }
+
+  "version {last.version} at {local_time(last.at, current)} ({how})"
 }
 
 // The empty cell indents the row.

@@ -5,7 +5,7 @@ import ./bulletins { Bulletin }
 import ./histories { History, are_attempts_at, call_list, concerns, histories }
 import ./message { Message, Version, receipt }
 import ./roster { Home, Roster }
-import ./standing { is_last_word }
+import ./standing { is_last_word, receipts }
 
 spec fn entries(calls: [History], household: Text) -> Int {
   calls.count(entry => entry.household == household)
@@ -168,6 +168,7 @@ proof fn reached_if_current_last(
 ) {
   require are_attempts_at(history.home, history.attempts, messages, roster)
 
-  claim (any attempt in history.attempts { is_last_word(attempt, history.attempts, current) })
+  spec all = receipts(history.attempts)
+  claim (any heard in all { is_last_word(heard, all, current) })
     == got_current_last(history.home, messages, roster, current)
 }

@@ -1,6 +1,6 @@
 // Whether a home has heard the current version of a bulletin.
 
-import ./message { Message, Report, Version, receipt }
+import ./message { Channel, Message, Outcome, Version, receipt }
 
 // How a message bears on one home.
 pub type Route =
@@ -10,95 +10,87 @@ pub type Route =
   | shared       // It went to someone else, at an address that this home has on file too.
 
 pub data Attempt { message: Message, route: Route }
-pub data Receipt { attempt: Attempt, report: Report }
+
+// A version arrived somewhere that bears on a home. Unless it's sure, it may not have got there.
+pub data Receipt { at: Moment, version: Version, is_sure: Bool, means: Means }
+pub type Means = logged(Channel, Outcome)
 pub type Standing = missed | outdated(Receipt) | reached(Receipt)
 
-// The home's own message brought it the current version, and every other version that may have
-// reached the home came strictly earlier.
-pub spec fn is_last_word(attempt: Attempt, attempts: [Attempt], current: Version) -> Bool {
-  attempt.route is :own
-    and attempt.message.version == current
-    and receipt(attempt.message.reports) is some(heard)
-    and every other in attempts {
-      if other.message.version != current and receipt(other.message.reports) is some(stale) {
-        stale.at < heard.at
-      }
-    }
+pub fn Attempt.receipt(self) -> Receipt? {
+  report = try receipt(@message.reports)
+  Receipt {
+    at: report.at,
+    version: @message.version,
+    is_sure: @route is :own,
+    means: :logged(@message.channel, report.outcome),
+  }
 }
 
-spec fn is_among(found: Receipt, attempts: [Attempt]) -> Bool {
-  attempts.has(found.attempt) and receipt(found.attempt.message.reports) == found.report
+pub fn receipts(attempts: [Attempt]) -> List<Receipt> {
+  claim every found: Receipt {
+    result.has(found) == any attempt in attempts { attempt.receipt() == found }
+  }
+
+  attempts.filter_map(attempt => attempt.receipt())
 }
 
-// A message that may or may not have reached this home counts only against it: such a message never
-// clears the home, but it does leave it outdated. For the same reason, a tie goes to the old
-// version.
-pub fn standing(attempts: [Attempt], current: Version) -> Standing {
-  claim (result is :reached(_))
-    == any attempt in attempts { is_last_word(attempt, attempts, current) }
-  claim (result is :missed) == every attempt in attempts {
-    if attempt.route is :own { receipt(attempt.message.reports) is none }
-  }
+// This surely brought the home the current version, and every other version that may have reached
+// the home came strictly earlier.
+pub spec fn is_last_word(heard: Receipt, all: [Receipt], current: Version) -> Bool {
+  heard.is_sure
+    and heard.version == current
+    and every other in all { other.version == current or other.at < heard.at }
+}
 
-  // Staff are shown a message that really arrived.
-  claim if result is :reached(last) {
-    is_among(last, attempts) and is_last_word(last.attempt, attempts, current)
-  }
+// What may or may not have reached this home counts only against it: that never clears the home,
+// but it does leave it outdated. For the same reason, a tie goes to the old version.
+pub fn standing(all: [Receipt], current: Version) -> Standing {
+  claim (result is :reached(_)) == any heard in all { is_last_word(heard, all, current) }
+  claim (result is :missed) == every heard in all { not heard.is_sure }
 
-  claim if result is :outdated(last) {
-    is_among(last, attempts) and last.attempt.message.version != current
-  }
+  // Staff are shown something that really arrived.
+  claim if result is :reached(last) { all.has(last) and is_last_word(last, all, current) }
+  claim if result is :outdated(last) { all.has(last) and last.version != current }
 
-  // Nothing that counts for or against the home arrived later than the message that's shown.
+  // Nothing that counts for or against the home arrived later than what's shown.
   claim if result is :reached(last) | :outdated(last) {
-    every attempt in attempts {
-      if (attempt.route is :own or attempt.message.version != current)
-          and receipt(attempt.message.reports) is some(other) {
-        other.at <= last.report.at
-      }
+    every other in all {
+      if other.is_sure or other.version != current { other.at <= last.at }
     }
   }
 
-  var latest_current: Receipt? = none, latest_stale: Receipt? = none, has_own = false
-  for at, attempt in attempts {
-    invariant if latest_stale is some(stale) {
-      is_among(stale, attempts) and stale.attempt.message.version != current
-    }
-
+  var latest_current: Receipt? = none, latest_stale: Receipt? = none, has_sure = false
+  for at, found in all {
+    invariant if latest_stale is some(stale) { all.has(stale) and stale.version != current }
     invariant if latest_current is some(heard) {
-      is_among(heard, attempts)
-        and heard.attempt.message.version == current
-        and heard.attempt.route is :own
+      all.has(heard) and heard.version == current and heard.is_sure
     }
 
-    invariant every done in attempts[..at] {
-      if receipt(done.message.reports) is some(found) {
-        if done.message.version != current {
-          latest_stale is some(stale) and found.at <= stale.report.at
-        } else if done.route is :own {
-          latest_current is some(heard) and found.at <= heard.report.at
-        }
+    invariant every done in all[..at] {
+      if done.version != current {
+        latest_stale is some(stale) and done.at <= stale.at
+      } else if done.is_sure {
+        latest_current is some(heard) and done.at <= heard.at
       }
     }
 
-    report = receipt(attempt.message.reports) else continue
-    if attempt.route is :own { has_own = true }
-    if attempt.message.version != current {
-      keep_later(edit latest_stale, attempt, report)
-    } else if attempt.route is :own {
-      keep_later(edit latest_current, attempt, report)
+    if found.is_sure { has_sure = true }
+    if found.version != current {
+      keep_later(edit latest_stale, found)
+    } else if found.is_sure {
+      keep_later(edit latest_current, found)
     }
   }
 
   match (latest_current, latest_stale) {
-    (some(heard), some(stale)) if heard.report.at <= stale.report.at => :outdated(stale)
+    (some(heard), some(stale)) if heard.at <= stale.at => :outdated(stale)
     (some(heard), _) => :reached(heard)
-    (none, some(stale)) if has_own => :outdated(stale)
+    (none, some(stale)) if has_sure => :outdated(stale)
     (none, _) => :missed
   }
 }
 
-fn keep_later(edit latest: Receipt?, attempt: Attempt, report: Report) {
-  if latest is some(kept) and kept.report.at >= report.at { return }
-  latest = Receipt { attempt, report }
+fn keep_later(edit latest: Receipt?, found: Receipt) {
+  if latest is some(kept) and kept.at >= found.at { return }
+  latest = found
 }

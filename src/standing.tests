@@ -1,4 +1,4 @@
-import ./message { Outcome }
+import ./message { Report }
 
 fn attempt(version: Version, outcome: Outcome, minute: Int, route: Route = :own) -> Attempt {
   message = Message {
@@ -14,12 +14,16 @@ fn attempt(version: Version, outcome: Outcome, minute: Int, route: Route = :own)
   Attempt { message, route }
 }
 
+fn id_of(last: Receipt, attempts: [Attempt]) -> Text {
+  attempts.first_where(each => each.receipt() == last)?.message.id else panic("it's one of these")
+}
+
 // The standing when version 2 is current, with the message that decided it.
 fn verdict(attempts: [Attempt]) -> Text {
-  match standing(attempts, 2) {
+  match standing(receipts(attempts), 2) {
     :missed => "missed"
-    :outdated(last) => "outdated by {last.attempt.message.id}"
-    :reached(last) => "reached by {last.attempt.message.id}"
+    :outdated(last) => "outdated by {id_of(last, attempts)}"
+    :reached(last) => "reached by {id_of(last, attempts)}"
   }
 }
 
