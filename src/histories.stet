@@ -1,11 +1,18 @@
-// Sorts one bulletin's messages into a history for each home.
+// Sorts one bulletin's messages and contacts into a history for each home.
 
 import ./bulletins { Bulletin }
+import ./contact { Contact }
 import ./message { Message, Version, receipt }
 import ./roster { Home, Roster, address_key, school_key }
-import ./standing { Attempt, Receipt, Route, Standing, receipts, standing }
+import ./standing { Attempt, OfficeAttempt, Receipt, Route, Standing, receipts, standing }
 
-pub data History { household: Text, home: Home, attempts: List<Attempt>, standing: Standing }
+pub data History {
+  household: Text,
+  home: Home,
+  attempts: List<Attempt>,
+  office: List<OfficeAttempt>,
+  standing: Standing,
+}
 
 spec fn is_sent_to(message: Message, household: Text, roster: Roster) -> Bool {
   roster.home_of_guardian.get(message.guardian) == household
@@ -236,42 +243,144 @@ table addressee_route(is_listed: Bool, is_placeholder: Bool) -> Route {
   false | _     => :unlisted
 }
 
+// How a contact bears on a home, going by the homes' own records and not by the roster's indexes.
+spec fn office_route(
+  contact: Contact,
+  household: Text,
+  roster: Roster,
+  current: Version,
+) -> Route? {
+  home = try roster.homes.get(household)
+  if contact.household == household {
+    phone = contact.phone else return :own
+    if roster.is_on_file(phone, home) { return :own }
+    return if home.lists(phone) { :placeholder } else { :unlisted }
+  }
+
+  is_old_voicemail = contact.response is :voicemail and contact.version != current
+  is_on_file = contact.phone is some(phone) and roster.is_on_file(phone, home)
+  if is_old_voicemail and is_on_file { :shared } else { none }
+}
+
+// These are all the contacts that bear on the home and no others, each with its route.
+pub spec fn are_contacts_at(
+  household: Text,
+  office: [OfficeAttempt],
+  contacts: [Contact],
+  roster: Roster,
+  current: Version,
+) -> Bool {
+  (every attempt in office {
+    contacts.has(attempt.contact)
+      and office_route(attempt.contact, household, roster, current) == attempt.route
+  })
+    and (every contact in contacts {
+      if office_route(contact, household, roster, current) is some(route) {
+        office.has(OfficeAttempt { contact, route })
+      }
+    })
+}
+
+fn contacts_by_home(
+  contacts: [Contact],
+  roster: Roster,
+  current: Version,
+) -> Map<Text, List<OfficeAttempt>> {
+  claim every household, _ in roster.homes {
+    are_contacts_at(household, result.get(household) else [], contacts, roster, current)
+  }
+
+  var by_home = Map<Text, List<OfficeAttempt>>()
+  for contact in contacts {
+    for (household, route) in homes_for(contact, roster, current) {
+      by_home.get_or_insert(household, []).push(OfficeAttempt { contact, route })
+    }
+  }
+
+  by_home
+}
+
+// A contact matters to other homes only if it left an old version on a phone that they have on
+// file.
+fn homes_for(contact: Contact, roster: Roster, current: Version) -> List<(Text, Route)> {
+  phone = contact.phone else return [(contact.household, :own)]
+  is_placeholder = roster.is_placeholder(phone)
+  route = addressee_route(roster.is_listed_by(phone, contact.household), is_placeholder)
+  var homes: List<(Text, Route)> = [(contact.household, route)]
+  if contact.response is :voicemail and contact.version != current and not is_placeholder {
+    others = roster.homes_at(phone).filter(household => household != contact.household)
+    homes += others.map(household => (household, Route.shared))
+  }
+
+  homes
+}
+
 // What the logs have to show before a home leaves the call list, however its history was built.
-spec fn is_cleared_by(last: Receipt, household: Text, messages: [Message], roster: Roster) -> Bool {
-  (any message in messages {
+spec fn is_cleared_by(
+  last: Receipt,
+  household: Text,
+  messages: [Message],
+  contacts: [Contact],
+  roster: Roster,
+) -> Bool {
+  is_from_message = any message in messages {
     is_sent_to(message, household, roster)
       and message.version == last.version
       and receipt(message.reports)?.at == last.at
-  })
-    and every other in messages {
-      if is_sent_to(other, household, roster)
-          and other.version != last.version
-          and receipt(other.reports) is some(stale) {
-        stale.at < last.at
-      }
+  }
+
+  is_from_contact = any contact in contacts {
+    contact.household == household
+      and contact.version == last.version
+      and contact.response is :told | :voicemail
+      and contact.at == last.at
+  }
+
+  (is_from_message or is_from_contact) and every other in messages {
+    if is_sent_to(other, household, roster)
+        and other.version != last.version
+        and receipt(other.reports) is some(stale) {
+      stale.at < last.at
     }
+  }
 }
 
-// A bulletin concerns a home at none of its schools if it was sent there anyway, since that home
-// may need the correction.
-pub spec fn concerns(bulletin: Bulletin, home: Home, messages: [Message]) -> Bool {
+// A bulletin concerns a home at none of its schools if it was sent there anyway, or the office
+// contacted it, since that home may need the correction.
+pub spec fn concerns(
+  bulletin: Bulletin,
+  household: Text,
+  home: Home,
+  messages: [Message],
+  contacts: [Contact],
+) -> Bool {
   (any child in home.children { bulletin.covers(school_key(child.school)) })
     or (any message in messages { home.guardians.has(message.guardian) })
+    or (any contact in contacts { contact.household == household })
 }
 
 // Returns a history for each home that the bulletin concerns, in the roster's order.
-pub fn histories(bulletin: Bulletin, messages: [Message], roster: Roster) -> List<History> {
+pub fn histories(
+  bulletin: Bulletin,
+  messages: [Message],
+  contacts: [Contact],
+  roster: Roster,
+) -> List<History> {
   claim every household, home in roster.homes {
     if bulletin.is_for(home) { result.any(history => history.household == household) }
   }
 
   claim every household, home in roster.homes {
-    if concerns(bulletin, home, messages) { result.any(history => history.household == household) }
+    if concerns(bulletin, household, home, messages, contacts) {
+      result.any(history => history.household == household)
+    }
   }
 
-  claim every history in result { concerns(bulletin, history.home, messages) }
+  claim every history in result {
+    concerns(bulletin, history.household, history.home, messages, contacts)
+  }
 
-  // A history shows its own household's record, and just the messages that bear on it.
+  // A history shows its own household's record, and just the messages and contacts that bear on it.
   claim every history in result {
     roster.homes.get(history.household) is some(home) and identical(history.home, home)
   }
@@ -280,33 +389,43 @@ pub fn histories(bulletin: Bulletin, messages: [Message], roster: Roster) -> Lis
     are_attempts_at(history.home, history.attempts, messages, roster)
   }
 
+  claim every history in result {
+    are_contacts_at(history.household, history.office, contacts, roster, bulletin.current.version)
+  }
+
   claim every i in 0..result.size {
     every j in 0..i { result[i].household != result[j].household }
   }
 
   claim every history in result {
-    history.standing == standing(receipts(history.attempts), bulletin.current.version)
+    history.standing
+      == standing(receipts(history.attempts, history.office), bulletin.current.version)
   }
 
   claim every history in result {
     if history.standing is :reached(last) {
       last.version == bulletin.current.version
-        and is_cleared_by(last, history.household, messages, roster)
+        and is_cleared_by(last, history.household, messages, contacts, roster)
     }
   }
 
   by_home = attempts_by_home(messages, roster)
+  office_by_home = contacts_by_home(contacts, roster, bulletin.current.version)
   var found = List<History>()
   for household, home in roster.homes {
     invariant every history in found { not _rest.has(history.household) }
 
     attempts: List<Attempt> = by_home.get(household) else []
-    if bulletin.is_for(home) or attempts.any(attempt => attempt.route is not :shared) {
+    office: List<OfficeAttempt> = office_by_home.get(household) else []
+    if bulletin.is_for(home)
+        or attempts.any(attempt => attempt.route is not :shared)
+        or office.any(attempt => attempt.route is not :shared) {
       found.push(History {
         household,
         home,
         attempts,
-        standing: standing(receipts(attempts), bulletin.current.version),
+        office,
+        standing: standing(receipts(attempts, office), bulletin.current.version),
       })
     }
   }

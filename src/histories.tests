@@ -1,4 +1,5 @@
 import ./bulletins { read_bulletins }
+import ./contact { Response }
 import ./message { Outcome, Report, Version }
 import ./roster { read_roster }
 
@@ -37,10 +38,21 @@ fn text(
   Message { id: "m{minute}", sent_at: at, version, guardian, channel: :text, to, reports }
 }
 
-fn calls(messages: [Message]) -> List<Text> {
+fn office(
+  minute: Int,
+  version: Version,
+  household: Str,
+  response: Response,
+  phone: Text?,
+) -> Contact {
+  at = Moment.epoch() + 1m * minute
+  Contact { at, bulletin: "snow", version, household, response, phone, staff: "Pat", note: none }
+}
+
+fn calls(messages: [Message], contacts: [Contact] = []) -> List<Text> {
   district = read_roster(students, guardians)
   known = read_bulletins(corrected, district)
-  call_list(histories(known["snow"], messages, district)).map(history => {
+  call_list(histories(known["snow"], messages, contacts, district)).map(history => {
     "{history.household} {if history.standing is :missed { "missed" } else { "outdated" }}"
   })
 }
@@ -76,6 +88,40 @@ test "a home at another school is tracked once it's sent the bulletin" {
   expect calls([text(1, 1, "Kim", "555-0103")]) == ["H1 missed", "H2 missed", "H3 outdated"]
 }
 
+test "a home that was told is cleared whatever the phone, and no other is affected" {
+  phone: Text? = each(none, "555-0101", "555-0199", "555-0102", "555-0177")
+  expect calls([], [office(1, 2, "H1", :told, phone)]) == ["H2 missed"]
+  expect calls([text(1, 2, "Ben", "555-0102")], [office(2, 1, "H1", :told, phone)])
+    == ["H1 outdated"]
+}
+
+test "an office voicemail clears only its own home, and only at a phone on file" {
+  expect calls([], [office(1, 2, "H1", :voicemail, "555-0199")]) == ["H2 missed"]
+  expect calls([], [office(1, 2, "H1", :voicemail, "555-0102")]) == ["H1 missed", "H2 missed"]
+}
+
+test "an old version's voicemail outdates its own home, and others with the phone on file" {
+  both = [text(1, 2, "Ana", "555-0101"), text(2, 2, "Ben", "555-0102")]
+  expect calls(both, [office(3, 1, "H1", :voicemail, each("555-0199", "555-0102"))])
+    == ["H1 outdated", "H2 outdated"]
+  expect calls(both, [office(3, 1, "H1", :voicemail, "555-0103")]) == ["H1 outdated"]
+}
+
+test "a call that didn't get through changes nothing, except that its home is tracked" {
+  response: Response = each(:no_answer, :busy, :voicemail_full)
+  contacts = [office(2, 1, "H1", response, "555-0101"), office(2, 2, "H3", response, "555-0103")]
+  expect calls([text(1, 2, "Ana", "555-0101")], contacts) == ["H2 missed", "H3 missed"]
+}
+
+test "contacts and messages are weighed together, and a tie goes to the old version" {
+  minute = each(1, 2, 3)
+  expected: List<Text> = if minute < 2 { ["H2 missed"] } else { ["H2 missed", "H1 outdated"] }
+  (told, stale) = (office(2, 2, "H1", :told, none), office(minute, 1, "H1", :told, none))
+  expect calls([text(minute, 1, "Ana", "555-0101")], [told]) == expected
+  expect calls([text(2, 2, "Ana", "555-0101")], [stale]) == expected
+  expect calls([], [told, stale]) == expected
+}
+
 type Minute = Int where 0 <= it <= 3
 type Sender = Int where 0 <= it <= 4
 type Dialed = Int where 0 <= it <= 3
@@ -93,7 +139,7 @@ test "a home is shown one of other people's messages at most, for each address a
   }
 
   district = read_roster(students, guardians)
-  for history in histories(read_bulletins(corrected, district)["snow"], messages, district) {
+  for history in histories(read_bulletins(corrected, district)["snow"], messages, [], district) {
     others = history.attempts.filter(attempt => attempt.route is :shared)
     shown = others.map(attempt => (attempt.message.to.replace(" ", "-"), attempt.message.version))
     expect Set.of(shown).size == shown.size

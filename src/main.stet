@@ -67,7 +67,7 @@ fn run(options: Options) -> (Text, List<Problem>) {
   for id, bulletin in known {
     if options.bulletin is some(wanted) and wanted != id { continue }
     messages: [Message] = log.by_bulletin.get(id) else []
-    all = histories(bulletin, messages, district)
+    all = histories(bulletin, messages, [], district)
     sections.push(match options.command {
       :calls(_) => report.calls(id, bulletin.current, all)
       :history(_, view) => report.history(id, bulletin.current, all, view.household)

@@ -105,7 +105,7 @@ fn printed_entries(log: [Sent]) -> List<Text> {
   district = read_roster(students, guardians)
   known = read_bulletins(corrected, district)
   joined = read_logs(sends, results, district, known)
-  all = histories(known["snow"], joined.by_bulletin.get("snow") else [], district)
+  all = histories(known["snow"], joined.by_bulletin.get("snow") else [], [], district)
   report.calls("snow", known["snow"].current, all)
     .lines()
     .filter(line => line.starts_with("H"))

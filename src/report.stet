@@ -67,6 +67,7 @@ fn verdict(history: History, current: Edition) -> Text {
 fn receipt_text(last: Receipt, current: Edition) -> Text {
   how = match last.means {
     :logged(channel, outcome) => "{channel.name} {outcome.label}"
+    :office(response) => "office {response.label}"
   }
 
   "version {last.version} at {local_time(last.at, current)} ({how})"

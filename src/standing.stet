@@ -1,5 +1,6 @@
 // Whether a home has heard the current version of a bulletin.
 
+import ./contact { Contact, Response }
 import ./message { Channel, Message, Outcome, Version, receipt }
 
 // How a message bears on one home.
@@ -11,9 +12,12 @@ pub type Route =
 
 pub data Attempt { message: Message, route: Route }
 
+// A contact has the route of a call to its home's guardian at that phone. In person, it's :own.
+pub data OfficeAttempt { contact: Contact, route: Route }
+
 // A version arrived somewhere that bears on a home. Unless it's sure, it may not have got there.
 pub data Receipt { at: Moment, version: Version, is_sure: Bool, means: Means }
-pub type Means = logged(Channel, Outcome)
+pub type Means = logged(Channel, Outcome) | office(Response)
 pub type Standing = missed | outdated(Receipt) | reached(Receipt)
 
 pub fn Attempt.receipt(self) -> Receipt? {
@@ -26,12 +30,26 @@ pub fn Attempt.receipt(self) -> Receipt? {
   }
 }
 
-pub fn receipts(attempts: [Attempt]) -> List<Receipt> {
+// Staff who spoke to an adult know whom they reached, whatever the phone.
+pub fn OfficeAttempt.receipt(self) -> Receipt? {
+  if not @contact.response.is_received { return none }
+  Receipt {
+    at: @contact.at,
+    version: @contact.version,
+    is_sure: @route is :own or @contact.response is :told,
+    means: :office(@contact.response),
+  }
+}
+
+pub fn receipts(attempts: [Attempt], office: [OfficeAttempt]) -> List<Receipt> {
   claim every found: Receipt {
-    result.has(found) == any attempt in attempts { attempt.receipt() == found }
+    result.has(found)
+      == ((any attempt in attempts { attempt.receipt() == found })
+        or (any attempt in office { attempt.receipt() == found }))
   }
 
   attempts.filter_map(attempt => attempt.receipt())
+    + office.filter_map(attempt => attempt.receipt())
 }
 
 // This surely brought the home the current version, and every other version that may have reached

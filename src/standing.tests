@@ -20,7 +20,7 @@ fn id_of(last: Receipt, attempts: [Attempt]) -> Text {
 
 // The standing when version 2 is current, with the message that decided it.
 fn verdict(attempts: [Attempt]) -> Text {
-  match standing(receipts(attempts), 2) {
+  match standing(receipts(attempts, []), 2) {
     :missed => "missed"
     :outdated(last) => "outdated by {id_of(last, attempts)}"
     :reached(last) => "reached by {id_of(last, attempts)}"
