@@ -1,4 +1,4 @@
-// Reads a district's five CSV files from a folder, and prints who still needs a call.
+// Reads a district's CSV files from a folder, and prints who still needs a call.
 
 import cli
 import io
@@ -7,12 +7,13 @@ import ./bulletins { read_bulletins }
 import ./histories { histories }
 import ./logs { read_logs }
 import ./message { Message }
+import ./office { Office, read_office }
 import ./report
 import ./roster { read_roster }
 import ./sheet { Problem }
 
 // Shows which households heard a school bulletin. FOLDER holds students.csv, guardians.csv,
-// bulletins.csv, sends.csv and results.csv.
+// bulletins.csv, sends.csv and results.csv, and may hold office.csv.
 data Options {
   bulletin: Text?,  // show only this bulletin
   command: Command,
@@ -20,7 +21,7 @@ data Options {
 
 type Command =
   | calls(folder: cli.File)  // list the homes that were missed or have an outdated version
-  | history(folder: cli.File, HistoryOptions)  // show each home's sends and results
+  | history(folder: cli.File, HistoryOptions)  // show each home's sends, results and contacts
 
 data HistoryOptions {
   household: Text?,  // show only this home
@@ -53,6 +54,12 @@ fn run(options: Options) -> (Text, List<Problem>) {
     known,
   )
 
+  contacted = if read_if_there("{folder}/office.csv") is some(text) {
+    read_office(text, district, known)
+  } else {
+    Office {}
+  }
+
   if options.bulletin is some(id) and not known.has(id) {
     fail NotFound { reason: "there's no bulletin called {id}" }
   }
@@ -67,14 +74,18 @@ fn run(options: Options) -> (Text, List<Problem>) {
   for id, bulletin in known {
     if options.bulletin is some(wanted) and wanted != id { continue }
     messages: [Message] = log.by_bulletin.get(id) else []
-    all = histories(bulletin, messages, [], district)
+    all = histories(bulletin, messages, contacted.about(id), district)
     sections.push(match options.command {
       :calls(_) => report.calls(id, bulletin.current, all)
       :history(_, view) => report.history(id, bulletin.current, all, view.household)
     })
   }
 
-  (sections.join("\n\n"), district.warnings + log.warnings)
+  (sections.join("\n\n"), district.warnings + log.warnings + contacted.warnings)
+}
+
+fn read_if_there(path: Path) -> Text? {
+  some(io.read_text(path)) catch io.Error { reason: :missing, .. } { none }
 }
 
 fn complain(code: u8, reason: Str) -> u8 {
@@ -87,7 +98,7 @@ fn warn(warnings: [Problem]) {
   }
 }
 
-fn main() -> u8 {
+pub fn main() -> u8 {
   options = cli.read<Options>("heard") catch e { return cli.report(e) }
   (output, warnings) = run(options) catch e {
     return match e {

@@ -8,7 +8,7 @@ import ./fallbacks { Step, Trail, final_outcome, trails }
 import ./histories { History, call_list }
 import ./message { Outcome }
 import ./roster { Guardian, Home }
-import ./standing { Attempt, Receipt }
+import ./standing { Attempt, OfficeAttempt, Receipt, Route }
 
 pub fn calls(bulletin: Str, current: Edition, all: [History]) -> Text {
   var output = heading(bulletin, current, all)
@@ -18,7 +18,8 @@ pub fn calls(bulletin: Str, current: Edition, all: [History]) -> Text {
   for history in to_call {
     output.add("\n{line(verdict(history, current))}")
     tried = tried_lines(history).map(words => row("Tried", words))
-    output.add(unicode.format_table(members(history) + tried, []))
+    office = history.office.map(attempt => row("Office", contact_text(attempt, current)))
+    output.add(unicode.format_table(members(history) + tried + office, []))
   }
 
   output
@@ -79,12 +80,12 @@ fn row(label: Str, words: Str) -> List<Text> { ["", label, words] }
 fn members(history: History) -> List<List<Text>> {
   var rows = List<List<Text>>()
   for child in history.home.children { rows.push(row("Child", "{child.name} ({child.school})")) }
-  for _, guardian in history.home.guardians { rows.push(row("Guardian", contact(guardian))) }
+  for _, guardian in history.home.guardians { rows.push(row("Guardian", guardian_text(guardian))) }
   if history.home.guardians.is_empty() { rows.push(row("Guardian", "none on file")) }
   rows
 }
 
-fn contact(guardian: Guardian) -> Text {
+fn guardian_text(guardian: Guardian) -> Text {
   phones: List<Text> = if guardian.phones.is_empty() { ["no phone"] } else { guardian.phones }
   "{guardian.name}: {(phones + guardian.emails).join(", ")}"
 }
@@ -110,22 +111,68 @@ fn trail_text(trail: Trail, home: Home) -> Text {
   words
 }
 
-// Every send and result in order of time, so that a late delivery shows where it landed.
-fn timeline(history: History, current: Edition) -> Text {
-  if history.attempts.is_empty() { return "  Nothing was sent.\n" }
+// As in "2026-01-07 10:20:00 v2 by Pat: call 312-555-0102, no answer; try after 11".
+fn contact_text(attempt: OfficeAttempt, current: Edition) -> Text {
+  contact = attempt.contact
+  "{local_time(contact.at, current)} v{contact.version} by {contact.staff}: "
+    + "{means_text(attempt)}, {response_text(attempt)}"
+}
 
-  var events = List<(Moment, Attempt, Text)>()
+fn means_text(attempt: OfficeAttempt) -> Text {
+  phone = attempt.contact.phone else return "in person"
+  "call {marked(phone, attempt.route)}"
+}
+
+// Another home's note is left out, since the entry may be read out to the family.
+fn response_text(attempt: OfficeAttempt) -> Text {
+  label = attempt.contact.response.label
+  if attempt.route is not :shared and attempt.contact.note is some(note) {
+    "{label}; {note}"
+  } else {
+    label
+  }
+}
+
+// Every send, result and contact in order of time, so that a late delivery shows where it landed.
+fn timeline(history: History, current: Edition) -> Text {
+  if history.attempts.is_empty() and history.office.is_empty() { return "  Nothing was sent.\n" }
+
+  var events = List<(Moment, List<Text>)>()
   for trail in trails(history.attempts) {
     for step in trail.steps {
       message = step.attempt.message
-      events.push((message.sent_at, step.attempt, send_text(step)))
-      for report in message.reports { events.push((report.at, step.attempt, report.outcome.label)) }
+      sent = event_row(message.sent_at, step.attempt, send_text(step), history.home, current)
+      events.push((message.sent_at, sent))
+      for report in message.reports {
+        what = report.outcome.label
+        events.push((report.at, event_row(report.at, step.attempt, what, history.home, current)))
+      }
     }
   }
 
+  // The sort is stable, so these come after the logs' events of the same instant.
+  for attempt in history.office {
+    events.push((attempt.contact.at, contact_row(attempt, current)))
+  }
+
   events.sort_by(event => event.0)
-  rows = events.map(((at, attempt, what)) => event_row(at, attempt, what, history.home, current))
+
+  var rows = List<List<Text>>()
+  for (_, cells) in take events { rows.push(cells) }
   unicode.format_table(rows, [])
+}
+
+fn contact_row(attempt: OfficeAttempt, current: Edition) -> List<Text> {
+  contact = attempt.contact
+  [
+    "",
+    local_time(contact.at, current),
+    "v{contact.version}",
+    "office",
+    "by {contact.staff}",
+    means_text(attempt),
+    response_text(attempt),
+  ]
 }
 
 fn event_row(at: Moment, attempt: Attempt, what: Str, home: Home, current: Edition) -> List<Text> {
@@ -152,12 +199,14 @@ fn addressee(guardian: Str, home: Home) -> Text {
   home.guardians.get(guardian)?.name else "someone else"
 }
 
-fn address_text(attempt: Attempt) -> Text {
-  match attempt.route {
-    :own => attempt.message.to
-    :placeholder => "{attempt.message.to} (shared by too many homes)"
-    :unlisted => "{attempt.message.to} (not on file)"
-    :shared => "{attempt.message.to} (shared)"
+fn address_text(attempt: Attempt) -> Text { marked(attempt.message.to, attempt.route) }
+
+fn marked(address: Str, route: Route) -> Text {
+  match route {
+    :own => address
+    :placeholder => "{address} (shared by too many homes)"
+    :unlisted => "{address} (not on file)"
+    :shared => "{address} (shared)"
   }
 }
 
