@@ -55,7 +55,7 @@ pub type Number = Int where 1 <= it <= 3
 pub type Pick = Int where 0 <= it <= 5
 
 pub data Student { household: Household, name: Pupil, school: School }
-pub data Contact { person: Person, addresses: List<Spelled> }
+pub data Listing { person: Person, addresses: List<Spelled> }
 
 // A further home, which is only in guardians.csv. It adds to the homes that list an address.
 pub data Neighbor { addresses: List<Spelled> }
@@ -85,11 +85,11 @@ pub type Students = List<Student> where it.size >= 1
 pub type Issues = List<Issue> where it.size >= 1
 pub type Sends = List<Send> where it.size <= 20
 
-// A person with no contact row isn't in guardians.csv. A send's id comes from its position.
+// A person with no listing row isn't in guardians.csv. A send's id comes from its position.
 pub data District {
   students: Students,
   household_of_person: [Household; 4],
-  contacts: List<Contact>,
+  listings: List<Listing>,
   drafts: Issues,
   sends: Sends,
   neighbors: List<Neighbor> = [],
@@ -131,10 +131,10 @@ pub fn District.files(self) -> List<(Text, Text)> {
   }
 
   var guardians = "guardian,household,name,phone,email\n"
-  for contact in @contacts {
-    id = contact.person.name
-    household = @household_of_person[Int(contact.person)].name
-    guardians.add("{id},{household},{id.upper_ascii()},{address_cells(contact.addresses)}\n")
+  for listing in @listings {
+    id = listing.person.name
+    household = @household_of_person[Int(listing.person)].name
+    guardians.add("{id},{household},{id.upper_ascii()},{address_cells(listing.addresses)}\n")
   }
 
   for number, neighbor in @neighbors {
@@ -182,8 +182,8 @@ pub fn busy_district(seed: u64) -> District {
   var rng = random.new(seed)
   students = Household.all.map(household => Student { household, name: :mia, school: :elm })
   household_of_person: [Household; 4] = [:h1, :h2, one_of(edit rng, Household.all), :h3]
-  contacts = [Person.ana, :ben, :kim].map(person => {
-    Contact { person, addresses: [any_address(edit rng), any_address(edit rng)] }
+  listings = [Person.ana, :ben, :kim].map(person => {
+    Listing { person, addresses: [any_address(edit rng), any_address(edit rng)] }
   })
 
   drafts = [2, 3, 1].map(version => Issue {
@@ -195,14 +195,14 @@ pub fn busy_district(seed: u64) -> District {
   })
 
   sends = List.filled_by(5 + rng.below(16), _ => {
-    contact = one_of(edit rng, contacts)
+    listing = one_of(edit rng, listings)
     Send {
       issue: rng.below(3),
-      person: if rng.below(10) == 0 { :sam } else { contact.person },
+      person: if rng.below(10) == 0 { :sam } else { listing.person },
       to: if rng.below(5) == 0 {
         any_address(edit rng)
       } else {
-        one_of(edit rng, contact.addresses)
+        one_of(edit rng, listing.addresses)
       },
       is_call: rng.below(2) == 0,
       at: rng.below(last_tick),
@@ -214,7 +214,7 @@ pub fn busy_district(seed: u64) -> District {
     }
   })
 
-  District { students, household_of_person, contacts, drafts, sends }
+  District { students, household_of_person, listings, drafts, sends }
 }
 
 // A busy day on which about five homes list each address, so that some are placeholders and some

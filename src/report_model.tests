@@ -2,7 +2,7 @@
 // calls nothing of the program's, and replays the morning a tick at a time.
 
 import ./districts {
-  Address, Contact, District, Household, Issue, Send, Topic, Zone, last_tick, send_id,
+  Address, Listing, District, Household, Issue, Send, Topic, Zone, last_tick, send_id,
 }
 
 // Results of one instant are shown in this order.
@@ -60,12 +60,12 @@ data Seen {
   is_on_file: Bool,
 }
 
-fn contacts_in(district: District, home: Household) -> List<Contact> {
-  district.contacts.filter(contact => district.household_of_person[Int(contact.person)] == home)
+fn listings_in(district: District, home: Household) -> List<Listing> {
+  district.listings.filter(listing => district.household_of_person[Int(listing.person)] == home)
 }
 
 fn lists(district: District, home: Household, address: Address) -> Bool {
-  contacts_in(district, home).any(contact => contact.addresses.any(each => each.address == address))
+  listings_in(district, home).any(listing => listing.addresses.any(each => each.address == address))
 }
 
 fn homes_listing(district: District, address: Address) -> Int {
@@ -90,11 +90,11 @@ fn came_last(district: District, position: Int) -> Bool {
 }
 
 fn seen_by(district: District, topic: Topic, home: Household) -> List<Seen> {
-  contacts = contacts_in(district, home)
+  listings = listings_in(district, home)
   var seen = List<Seen>()
   for position, send in district.sends {
     issue = district.issue_of(send)
-    is_to_guardian = contacts.any(contact => contact.person == send.person)
+    is_to_guardian = listings.any(listing => listing.person == send.person)
     is_listed = lists(district, home, send.to.address)
     is_on_file = is_listed and homes_listing(district, send.to.address) < 5
     if issue.topic == topic and (is_to_guardian or (is_on_file and came_last(district, position))) {
@@ -141,14 +141,14 @@ fn member_lines(district: District, home: Household) -> List<Text> {
     _ = lines.push_unique("Child {student.name.name} ({student.school.name})")
   }
 
-  contacts = contacts_in(district, home)
-  if contacts.is_empty() { lines.push("Guardian none on file") }
-  for contact in contacts {
-    listed = contacts.filter(each => each.person == contact.person).flat_map(each => each.addresses)
+  listings = listings_in(district, home)
+  if listings.is_empty() { lines.push("Guardian none on file") }
+  for listing in listings {
+    listed = listings.filter(each => each.person == listing.person).flat_map(each => each.addresses)
     var shown = listed.filter(each => not each.is_email()).map(each => each.text())
     if shown.is_empty() { shown.push("no phone") }
     shown += listed.filter(each => each.is_email()).map(each => each.text())
-    name = contact.person.name.upper_ascii()
+    name = listing.person.name.upper_ascii()
     _ = lines.push_unique("Guardian {name}: {Set.of(shown).keys().join(", ")}")
   }
 
@@ -237,7 +237,7 @@ data Entry { home: Household, seen: List<Seen>, verdict: Text }
 fn entries(district: District, current: Issue) -> List<Entry> {
   issues = district.issues().filter(issue => issue.topic == current.topic)
   homes = district.students.map(student => student.household)
-    + district.contacts.map(contact => district.household_of_person[Int(contact.person)])
+    + district.listings.map(listing => district.household_of_person[Int(listing.person)])
 
   var found = List<Entry>()
   for home in Set.of(homes) {
@@ -308,7 +308,7 @@ pub fn history_lines(district: District) -> List<Text> {
 }
 
 pub fn warning_count(district: District) -> Int {
-  district.sends.count(send => not district.contacts.any(contact => contact.person == send.person))
+  district.sends.count(send => not district.listings.any(listing => listing.person == send.person))
     + district.sends.sum(send => send.results.count(result => result.0 < send.at))
 }
 
