@@ -1,4 +1,4 @@
-// A small district's day, for tests to generate, and the five files that describe it. There are so
+// A small district's day, for tests to generate, and the files that describe it. There are so
 // few homes, addresses and times that sharing and ties are common.
 
 import random
@@ -81,6 +81,33 @@ pub fn Send.word(self, word: Word) -> Text {
   if @channel() == "call" { word.spoken } else { word.written }
 }
 
+pub table Reply  | words: Str {
+  told           | "told"
+  voicemail      | "voicemail left"
+  no_answer      | "no answer"
+  busy           | "busy"
+  voicemail_full | "voicemail full"
+}
+
+pub type Clerk = pat | lee
+
+// A row of office.csv. Only a home that was told can have been told in person.
+pub data Visit {
+  issue: Pick,
+  household: Household,
+  reply: Reply,
+  to: Spelled,
+  is_in_person: Bool,
+  clerk: Clerk,
+  has_note: Bool,
+  at: Tick,
+  zone: Zone,
+}
+
+pub fn Visit.phone(self) -> Spelled? {
+  if @is_in_person and @reply is :told { none } else { @to }
+}
+
 pub type Students = List<Student> where it.size >= 1
 pub type Issues = List<Issue> where it.size >= 1
 pub type Sends = List<Send> where it.size <= 20
@@ -93,6 +120,7 @@ pub data District {
   drafts: Issues,
   sends: Sends,
   neighbors: List<Neighbor> = [],
+  visits: List<Visit> = [],  // With none, there's no office.csv.
 }
 
 pub fn send_id(position: Int) -> Text { "s{position}" }
@@ -112,10 +140,12 @@ pub fn District.issues(self) -> List<Issue> {
   issues
 }
 
-pub fn District.issue_of(self, send: Send) -> Issue {
+pub fn District.issue_at(self, pick: Pick) -> Issue {
   issues = @issues()
-  issues[send.issue % issues.size]
+  issues[pick % issues.size]
 }
+
+pub fn District.issue_of(self, send: Send) -> Issue { @issue_at(send.issue) }
 
 fn address_cells(addresses: [Spelled]) -> Text {
   phones = addresses.filter(each => not each.is_email()).map(each => each.text())
@@ -159,13 +189,28 @@ pub fn District.files(self) -> List<(Text, Text)> {
     }
   }
 
-  [
+  var files: List<(Text, Text)> = [
     ("students.csv", students),
     ("guardians.csv", guardians),
     ("bulletins.csv", bulletins),
     ("sends.csv", sends),
     ("results.csv", results),
   ]
+
+  if not @visits.is_empty() { files.push(("office.csv", @office_text())) }
+  files
+}
+
+fn District.office_text(self) -> Text {
+  var text = "time,bulletin,version,household,result,phone,by,note\n"
+  for visit in @visits {
+    issue = @issue_at(visit.issue)
+    text.add("{visit.zone.stamp(visit.at)},{issue.topic.name},{issue.version},")
+    text.add("{visit.household.name},{visit.reply.name},{visit.phone()?.text() else ""},")
+    text.add("{visit.clerk.name},{if visit.has_note { "try later" } else { "" }}\n")
+  }
+
+  text
 }
 
 fn one_of<T: Copy + Owned>(edit rng: random.Rng, choices: [T]) -> T {
@@ -226,4 +271,24 @@ pub fn crowded_district(seed: u64) -> District {
   })
 
   District { ..busy_district(seed), neighbors }
+}
+
+// A busy or a crowded day with fewer messages, on which the office mostly gets through.
+pub fn office_district(seed: u64) -> District {
+  var rng = random.new(seed +% 1)
+  day = if rng.below(2) == 0 { busy_district(seed) } else { crowded_district(seed) }
+  visits = List.filled_by(1 + rng.below(10), _ => Visit {
+    issue: rng.below(3),
+    household: one_of(edit rng, Household.all),
+    reply: if rng.below(2) == 0 { :voicemail } else { one_of(edit rng, Reply.all) },
+    to: any_address(edit rng),
+    is_in_person: rng.below(2) == 0,
+    clerk: one_of(edit rng, Clerk.all),
+    has_note: rng.below(2) == 0,
+    at: rng.below(last_tick + 1),
+    zone: one_of(edit rng, Zone.all),
+  })
+
+  repeats = visits.first_items(rng.below(3)).map(visit => Visit { ..visit, zone: :india })
+  District { ..day, sends: day.sends.first_items(rng.below(12)), visits: visits + repeats }
 }

@@ -1,7 +1,7 @@
 // These tests run the real main on a simulated machine that holds the files in example/, or those
 // of a generated district.
 import server/scenarios { CommandResult, read_file, run_command, start_command, write_file }
-import ./districts { District, Spelled, busy_district, crowded_district }
+import ./districts { District, Spelled, busy_district, crowded_district, office_district }
 import ./report_model { call_lines, history_lines, warning_count, without_layout }
 
 fn with_example(scene: fn()) {
@@ -464,4 +464,8 @@ test "a generated busy day's reports match the model" (seed: u64) with scenarios
 
 test "a generated day with placeholders matches the model" (seed: u64) with scenarios {
   expect_model(crowded_district(seed))
+}
+
+test "a generated day with the office's contacts matches the model" (seed: u64) with scenarios {
+  expect_model(office_district(seed))
 }

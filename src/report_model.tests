@@ -2,7 +2,7 @@
 // calls nothing of the program's, and replays the morning a tick at a time.
 
 import ./districts {
-  Address, Listing, District, Household, Issue, Send, Topic, Zone, last_tick, send_id,
+  Address, Listing, District, Household, Issue, Send, Topic, Visit, Zone, last_tick, send_id,
 }
 
 // Results of one instant are shown in this order.
@@ -112,18 +112,98 @@ fn seen_by(district: District, topic: Topic, home: Household) -> List<Seen> {
   seen.sorted_by(each => (each.send.at, each.id[..]))
 }
 
-fn verdict(seen: [Seen], current: Issue) -> Text {
+// A contact as one home sees it.
+data Noted { visit: Visit, version: Int, is_own: Bool, is_on_file: Bool, mark: Text }
+
+fn is_left_out(district: District, visit: Visit) -> Bool {
+  is_known = district.students.any(student => student.household == visit.household)
+    or not listings_in(district, visit.household).is_empty()
+  not is_known or visit.at < district.issue_at(visit.issue).at
+}
+
+// What a row says, whatever zone it's written in.
+fn meaning(district: District, visit: Visit) -> Text {
+  issue = district.issue_at(visit.issue)
+  "{visit.at} {issue.topic} {issue.version} {visit.household} {visit.reply} {visit.clerk}"
+    + " {visit.has_note} {visit.phone()?.text() else ""}"
+}
+
+// These are in the file's order.
+fn noted_by(district: District, current: Issue, home: Household) -> List<Noted> {
+  var noted = List<Noted>(), said = Set<Text>()
+  for visit in district.visits {
+    issue = district.issue_at(visit.issue)
+    if issue.topic != current.topic or is_left_out(district, visit) { continue }
+    if not said.add(meaning(district, visit)) { continue }
+
+    is_own = visit.household == home
+    is_listed = lists(district, home, visit.to.address)
+    is_on_file = is_listed and homes_listing(district, visit.to.address) < 5
+    if is_own or (visit.reply is :voicemail and issue.version < current.version and is_on_file) {
+      mark = mark_of(is_own, is_listed, is_on_file)
+      noted.push(Noted { visit, version: issue.version, is_own, is_on_file, mark })
+    }
+  }
+
+  noted
+}
+
+table mark_of(is_own: Bool, is_listed: Bool, is_on_file: Bool) -> Str {
+  false | _     | _     => " (shared)"
+  true  | _     | true  => ""
+  true  | true  | false => " (shared by too many homes)"
+  true  | false | false => " (not on file)"
+}
+
+fn Noted.how(self) -> Text {
+  if @visit.phone() is some(phone) { "call {phone.text()}{@mark}" } else { "in person" }
+}
+
+fn Noted.ending(self) -> Text {
+  @visit.reply.words + if @is_own and @visit.has_note { "; try later" } else { "" }
+}
+
+fn office_lines(noted: [Noted], zone: Zone) -> List<Text> {
+  var lines = List<Text>()
+  for tick in 0..=last_tick {
+    for each in noted.filter(each => each.visit.at == tick) {
+      start = "Office {zone.clock(tick)} v{each.version} by {each.visit.clerk.name}:"
+      lines.push("{start} {each.how()}, {each.ending()}")
+    }
+  }
+
+  lines
+}
+
+data Heard { version: Int, is_certain: Bool, words: Text }
+
+fn heard_at(tick: Int, seen: [Seen], noted: [Noted], zone: Zone) -> List<Heard> {
+  messages = seen.filter(each => arrival(each.send) is some((at, _)) and at == tick)
+  contacts = noted.filter(each => each.visit.at == tick and each.visit.reply is :told | :voicemail)
+  messages.map(each => Heard {
+    version: each.version,
+    is_certain: each.is_to_guardian and each.is_on_file,
+    words: receipt_words(each, zone),
+  })
+    + contacts.map(each => Heard {
+      version: each.version,
+      is_certain: each.is_own and (each.visit.reply is :told or each.is_on_file),
+      words: "version {each.version} at {zone.clock(tick)} (office {each.visit.reply.words})",
+    })
+}
+
+fn verdict(seen: [Seen], noted: [Noted], current: Issue) -> Text {
   var has_heard = false, latest = ""
   for tick in 0..=last_tick {
-    now = seen.filter(each => arrival(each.send) is some((at, _)) and at == tick)
-    certain = now.filter(each => each.is_to_guardian and each.is_on_file)
+    now = heard_at(tick, seen, noted, current.zone)
+    certain = now.filter(each => each.is_certain)
     if not certain.is_empty() { has_heard = true }
     if certain.first_where(each => each.version == current.version) is some(fresh) {
-      latest = "reached with {receipt_words(fresh, current.zone)}"
+      latest = "reached with {fresh.words}"
     }
 
     if now.first_where(each => each.version < current.version) is some(stale) {
-      latest = "OUTDATED, last received {receipt_words(stale, current.zone)}"
+      latest = "OUTDATED, last received {stale.words}"
     }
   }
 
@@ -213,8 +293,8 @@ fn sending_words(chain: [Seen], position: Int) -> Text {
   "sent as a {kind} ({cause.channel()} {last_failure(cause, send.at) else "got no result"})"
 }
 
-fn timeline_lines(seen: [Seen], zone: Zone) -> List<Text> {
-  if seen.is_empty() { return ["Nothing was sent."] }
+fn timeline_lines(seen: [Seen], noted: [Noted], zone: Zone) -> List<Text> {
+  if seen.is_empty() and noted.is_empty() { return ["Nothing was sent."] }
 
   var lines = List<Text>()
   for tick in 0..=last_tick {
@@ -226,12 +306,17 @@ fn timeline_lines(seen: [Seen], zone: Zone) -> List<Text> {
         for result in results_at(each.send, tick) { lines.push("{start} {result.label}") }
       }
     }
+
+    for each in noted.filter(each => each.visit.at == tick) {
+      start = "{zone.clock(tick)} v{each.version} office by {each.visit.clerk.name}"
+      lines.push("{start} {each.how()} {each.ending()}")
+    }
   }
 
   lines
 }
 
-data Entry { home: Household, seen: List<Seen>, verdict: Text }
+data Entry { home: Household, seen: List<Seen>, noted: List<Noted>, verdict: Text }
 
 // The homes that a bulletin concerns, in the order that the files first name them.
 fn entries(district: District, current: Issue) -> List<Entry> {
@@ -242,13 +327,14 @@ fn entries(district: District, current: Issue) -> List<Entry> {
   var found = List<Entry>()
   for home in Set.of(homes) {
     seen = seen_by(district, current.topic, home)
+    noted = noted_by(district, current, home)
     is_in_audience = district.students.any(student => {
       student.household == home
         and issues.any(issue => issue.schools.is_empty() or issue.schools.has(student.school))
     })
 
-    if is_in_audience or seen.any(each => each.is_to_guardian) {
-      found.push(Entry { home, seen, verdict: verdict(seen, current) })
+    if is_in_audience or seen.any(each => each.is_to_guardian) or noted.any(each => each.is_own) {
+      found.push(Entry { home, seen, noted, verdict: verdict(seen, noted, current) })
     }
   }
 
@@ -287,6 +373,7 @@ pub fn call_lines(district: District) -> List<Text> {
     for entry in to_call {
       lines.push("{entry.home.name}: {entry.verdict}")
       lines += member_lines(district, entry.home) + tried_lines(entry.seen)
+      lines += office_lines(entry.noted, current.zone)
     }
   }
 
@@ -300,7 +387,8 @@ pub fn history_lines(district: District) -> List<Text> {
     lines += heading_lines(current, all)
     for entry in all {
       lines.push("{entry.home.name}: {entry.verdict}")
-      lines += member_lines(district, entry.home) + timeline_lines(entry.seen, current.zone)
+      lines += member_lines(district, entry.home)
+      lines += timeline_lines(entry.seen, entry.noted, current.zone)
     }
   }
 
@@ -310,6 +398,7 @@ pub fn history_lines(district: District) -> List<Text> {
 pub fn warning_count(district: District) -> Int {
   district.sends.count(send => not district.listings.any(listing => listing.person == send.person))
     + district.sends.sum(send => send.results.count(result => result.0 < send.at))
+    + district.visits.count(visit => is_left_out(district, visit))
 }
 
 // The model leaves out blank lines and the padding of columns, which the example's output checks.
