@@ -1,7 +1,7 @@
 // office.csv, the office's log of its own contacts.
 
 import csv
-import unicode
+import time
 import ./bulletins { Bulletin }
 import ./contact { Contact, Response }
 import ./message { Version }
@@ -28,7 +28,7 @@ pub fn read_office(text: Str, roster: Roster, bulletins: Map<Text, Bulletin>) ->
   var office = Office {}
   sheet.each_row<ContactRow>("office.csv", text, (row, place) => {
     (at, _) = sheet.read_time(row.time, place)
-    office.add(row.contact(at), place, roster, bulletins)
+    office.add(row.contact(at).trimmed(), place, roster, bulletins)
   })
 
   if sheet.cut_short_warning("office.csv", text) is some(warning) { office.warnings.push(warning) }
@@ -51,15 +51,10 @@ fn ContactRow.contact(self, at: Moment) -> Contact {
     version: @version,
     household: @household,
     response: @response,
-    phone: unless_blank(@phone),
-    staff: unicode.trim(@staff),
-    note: unless_blank(@note),
+    phone: @phone,
+    staff: @staff,
+    note: @note,
   }
-}
-
-fn unless_blank(cell: Str) -> Text? {
-  words = unicode.trim(cell)
-  if words.is_empty() { none } else { words }
 }
 
 spec fn is_readable(contact: Contact, bulletins: Map<Text, Bulletin>) -> Bool {
@@ -107,6 +102,55 @@ fn Office.add(
       }
     }
   }
+}
+
+pub data Rejected { reason: Text }
+
+// Returns the text of office.csv with one more contact. `had` is none if there's no such file yet.
+pub fn with_contact(
+  had: Text?,
+  typed: Contact,
+  now: Moment,
+  roster: Roster,
+  bulletins: Map<Text, Bulletin>,
+) -> Text {
+  // Rule 9. Whatever the file held stays as it was, byte for byte.
+  claim if succeeds and had is some(before) { result.starts_with(before) }
+
+  // Nothing is added that would be refused or left out, or that hasn't happened yet.
+  claim if succeeds {
+    is_readable(typed.trimmed(), bulletins)
+      and has_a_place(typed, roster, bulletins)
+      and typed.at <= now
+  }
+
+  // A file that's refused gets no row, which could otherwise end up inside an unclosed quote.
+  text = had else "{csv.column_names<ContactRow>().join(",")}\n"
+  _ = read_office(text, roster, bulletins)
+
+  contact = typed.trimmed()
+  if flaw(contact, roster, bulletins) is some(:unreadable(reason) | :misplaced(reason)) {
+    fail Rejected { reason }
+  }
+
+  if contact.at > now { fail Rejected { reason: "the time is in the future" } }
+
+  offset = bulletins[contact.bulletin].current.offset
+  sheet.with_row<ContactRow>("office.csv", text, cells(contact, offset))
+}
+
+// These are in the order of ContactRow's fields.
+fn cells(contact: Contact, offset: time.Offset) -> List<Text> {
+  [
+    time.Timestamp.of(contact.at).format_with_offset(offset),
+    contact.bulletin,
+    "{contact.version}",
+    contact.household,
+    contact.response.name,
+    contact.phone else "",
+    contact.staff,
+    contact.note else "",
+  ]
 }
 
 // A misplaced contact makes sense alone, but doesn't match the other files.

@@ -107,3 +107,83 @@ test "no lost or changed character makes a contact vanish in silence" {
     expect office.contacts.size == 2 or not office.warnings.is_empty()
   }
 }
+
+fn told(minute: Int, note: Text? = none) -> Contact {
+  at = (time.parse("2027-01-07T10:00:00Z") else panic("this is a time")) + 1m * minute
+  Contact {
+    at,
+    bulletin: "snow",
+    version: 2,
+    household: "H1",
+    response: :told,
+    phone: none,
+    staff: "Pat",
+    note,
+  }
+}
+
+// It's 11:00.
+fn recorded(had: Text?, contact: Contact) -> Text {
+  with_contact(had, contact, told(60).at, district(), read_bulletins(announced, district()))
+}
+
+test "the first contact comes after the header, and others keep to the file's columns" {
+  expect recorded(none, told(30)) == "{columns}2027-01-07T10:30:00Z,snow,2,H1,told,,Pat,\n"
+
+  had = "\u{feff},,\r\n Note,BY,desk,phone,result,household,version,bulletin,time,desk"
+  expect recorded(had, told(30, "a, \"b\""))
+    == "{had}\n\"a, \"\"b\"\"\",Pat,,,told,H1,2,snow,2027-01-07T10:30:00Z,\n"
+}
+
+test "a contact may be dated from when its version was issued until now" {
+  expect parsed(recorded(recorded(none, told(0)), told(60))).contacts.size == 2
+  expect recorded(none, Contact { ..told(0), at: told(0).at - 1us }) fails Rejected { .. }
+  expect recorded(none, Contact { ..told(0), at: told(60).at + 1us }) fails Rejected { .. }
+}
+
+test "nothing is added to a file that's refused, even if the new row would mend it" {
+  ending = each("\"unclosed", "\r")
+  expect recorded(columns + busy.trim_end() + ending, told(30, "\"")) fails Problem { .. }
+}
+
+table Piece | text: Str {
+  word      | "x"
+  space     | " "
+  comma     | ","
+  quote     | "\""
+  feed      | "\n"
+  carriage  | "\r"
+  mark      | "\u{feff}"
+  formula   | "=1"
+  whole_row | "\n2027-01-07T10:00:00Z,snow,1,H1,told,,Eve,\n"
+}
+
+data Typed { pieces: List<Piece>, tail: Text }
+fn Typed.text(self) -> Text { @pieces.map(piece => copy piece.text).join("") + @tail }
+
+type Micros = Int where 0 <= it <= 3_600_000_000
+type Turn = Int where 0 <= it <= 8
+
+test "each contact reads back, and leaves the others alone, whatever its cells hold" (
+  entries: List<(Micros, Response, Typed, Typed, Typed)>,
+  turn: Turn,
+  ending: Turn,
+) {
+  names =
+    "time,bulletin,version,household,result,phone,by,desk,note".split(',').map(name => copy name)
+  var text = (names[turn..] + names[..turn]).join(",") + ["", "\n", "\r\n", "\n "][ending % 4]
+  var expected = List<Contact>()
+  for (micros, response, phone, staff, note) in entries {
+    contact = Contact {
+      ..told(0, note.text()),
+      at: told(0).at + 1us * micros,
+      response,
+      phone: "{phone.text()}1",
+      staff: "{staff.text()}P",
+    }
+
+    text = recorded(text, contact)
+    _ = expected.push_unique(contact.trimmed())
+    expect parsed(text).contacts.keys() == expected
+  }
+}

@@ -42,6 +42,22 @@ pub fn each_row<T: csv.Csv + Owned>(file: Str, text: Str, handle: fn(T, Place) f
   }
 }
 
+// Adds a row to a file that `each_row` accepts, on a new line. The cells are in the order of T's
+// fields, and each goes under the file's own column for it. Any other columns are left blank.
+pub fn with_row<T: csv.Csv>(file: Str, text: Str, cells: [Text]) -> Text {
+  claim if succeeds { result.starts_with(text) }
+
+  var reader = csv.reader(text, ',')
+  _ = next_filled_row(edit reader) catch _ { panic("the file was accepted") }
+  columns = find_columns(csv.column_names<T>(), reader.row, Place { file, line: reader.line })
+  var row = List.filled(reader.row.size, Text(""))
+  for field, column in columns { row[column] = cells[field] }
+
+  var added: Text = if text.ends_with("\n") { "" } else { "\n" }
+  csv.add_exact_row(edit added, row, ',', :lf)
+  text + added
+}
+
 fn next_filled_row(edit reader: csv.Reader) -> Bool {
   while reader.next() {
     if reader.row.any(cell => not cell.is_blank()) { return true }
