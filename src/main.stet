@@ -1,34 +1,55 @@
-// Reads a district's CSV files from a folder, and prints who still needs a call.
+// Reads a district's CSV files from a folder, and prints who still needs a call. It also records
+// the office's own contacts there.
 
 import cli
 import io
 import system
-import ./bulletins { read_bulletins }
+import time
+import ./bulletins { Bulletin, read_bulletins }
+import ./contact { Contact, Response }
 import ./histories { histories }
 import ./logs { read_logs }
-import ./message { Message }
-import ./office { Office, read_office }
+import ./message { Message, Version }
+import ./office { Office, Rejected, read_office, with_contact }
 import ./report
-import ./roster { read_roster }
+import ./roster { Roster, read_roster }
 import ./sheet { Problem }
 
 // Shows which households heard a school bulletin. FOLDER holds students.csv, guardians.csv,
 // bulletins.csv, sends.csv and results.csv, and may hold office.csv.
 data Options {
-  bulletin: Text?,  // show only this bulletin
+  bulletin: Text?,  // show only this bulletin. record needs it
   command: Command,
 }
 
 type Command =
   | calls(folder: cli.File)  // list the homes that were missed or have an outdated version
   | history(folder: cli.File, HistoryOptions)  // show each home's sends, results and contacts
+  // add a contact to office.csv, and show that home's history
+  | record(folder: cli.File, household: Text, result: Text, RecordOptions)
 
 data HistoryOptions {
   household: Text?,  // show only this home
 }
 
+data RecordOptions {
+  version: Version,     // the version that was given out
+  staff: Text,          // who made the contact
+  phone: Text?,         // the number that was called. Without it, the home was told in person
+  note: cli.AnyText?,   // anything that the next caller should know
+  at: time.Timestamp?,  // when, if not just now, as in 2027-01-07T09:30:00-06:00
+}
+
 Options is cli.Cli { bulletin as "--bulletin ID", command as "COMMAND" }
 HistoryOptions is cli.Cli { household as "--household ID" }
+
+RecordOptions is cli.Cli {
+  version as "--version N",
+  staff as "--by NAME",
+  phone as "--phone P",
+  note as "--note TEXT",
+  at as "--time T"
+}
 
 type NotFound { reason: Text }
 
@@ -39,9 +60,18 @@ const exit_pipe_closed: u8 = 141
 
 // Returns the whole report, so that a refused run prints no part of a list.
 fn run(options: Options) -> (Text, List<Problem>) {
-  folder = match options.command {
-    :calls(operand) | :history(operand, _) => operand.path()
+  // Rule 11. A report never writes anything.
+  claim if options.command is not :record(_, _, _, _) { record never called }
+  claim never uses files except [files.read, record]
+
+  (folder, household): (Path, Text?) = match options.command {
+    :calls(operand) => (operand.path(), none)
+    :history(operand, view) => (operand.path(), view.household)
+    :record(operand, id, _, _) => (operand.path(), id)
   }
+
+  now = Clock.now()
+  new_contact = contact_to_record(options, now)
 
   district =
     read_roster(io.read_text("{folder}/students.csv"), io.read_text("{folder}/guardians.csv"))
@@ -54,19 +84,19 @@ fn run(options: Options) -> (Text, List<Problem>) {
     known,
   )
 
-  contacted = if read_if_there("{folder}/office.csv") is some(text) {
-    read_office(text, district, known)
+  office_text = if new_contact is some(typed) {
+    some(record("{folder}/office.csv", typed, now, district, known))
   } else {
-    Office {}
+    read_if_there("{folder}/office.csv")
   }
+
+  contacted = if office_text is some(text) { read_office(text, district, known) } else { Office {} }
 
   if options.bulletin is some(id) and not known.has(id) {
     fail NotFound { reason: "there's no bulletin called {id}" }
   }
 
-  if options.command is :history(_, view)
-      and view.household is some(id)
-      and not district.homes.has(id) {
+  if household is some(id) and not district.homes.has(id) {
     fail NotFound { reason: "there's no household called {id}" }
   }
 
@@ -77,11 +107,50 @@ fn run(options: Options) -> (Text, List<Problem>) {
     all = histories(bulletin, messages, contacted.about(id), district)
     sections.push(match options.command {
       :calls(_) => report.calls(id, bulletin.current, all)
-      :history(_, view) => report.history(id, bulletin.current, all, view.household)
+      :history(_, _) | :record(_, _, _, _) => report.history(id, bulletin.current, all, household)
     })
   }
 
   (sections.join("\n\n"), district.warnings + log.warnings + contacted.warnings)
+}
+
+fn contact_to_record(options: Options, now: Moment) -> Contact? {
+  :record(_, household, word, details) = options.command else return none
+  bulletin = options.bulletin else fail Rejected { reason: "--bulletin is needed" }
+  response = Response.from_name(word) else {
+    words = Response.all.map(each => copy each.name).join(", ")
+    fail Rejected { reason: "the result has to be one of {words}" }
+  }
+
+  Contact {
+    at: details.at?.moment() else now,
+    bulletin,
+    version: details.version,
+    household,
+    response,
+    phone: details.phone,
+    staff: details.staff,
+    note: details.note?.text(),
+  }
+}
+
+// Returns the file's new text. Other runs wait their turn, and the file is replaced whole, so
+// neither a report nor a crash can see part of a row.
+fn record(
+  path: Path,
+  typed: Contact,
+  now: Moment,
+  district: Roster,
+  known: Map<Text, Bulletin>,
+) -> Text {
+  var saved = ""
+  io.update(path, contents => {
+    had = contents.map(bytes => copy (bytes.utf8() else fail io.error(path, :not_utf8)))
+    saved = with_contact(had, typed, now, district, known)
+    copy saved.bytes
+  })
+
+  saved
 }
 
 fn read_if_there(path: Path) -> Text? {
@@ -104,6 +173,7 @@ pub fn main() -> u8 {
     return match e {
       Problem(problem) => complain(exit_bad_data, "{problem}")
       NotFound(missing) => complain(exit_cant_run, missing.reason)
+      Rejected(why) => complain(exit_cant_run, "nothing was recorded: {why.reason}")
       io.Error(cause) => io.report(exit_cant_run, "heard: {cause}")
     }
   }
@@ -113,6 +183,7 @@ pub fn main() -> u8 {
   io.write_stdout(output) catch e {
     warn(warnings)
     if e.reason is :closed { return exit_pipe_closed }
+    if options.command is :record(_, _, _, _) { Log.line("heard: the contact was recorded") }
     return io.report(exit_cant_run, "heard: the output is incomplete: {e}")
   }
 
