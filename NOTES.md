@@ -100,3 +100,7 @@ There are none.
   repeat, and one with a doubtful phone. A blank `--phone` is the same as none.
 - `record` writes the time at the offset of the current version's `issued` time, and keeps fractions
   of a second. It leaves any other columns of office.csv blank.
+- Once its row is in the file, `record` ends as `history` does, so output that can't be written exits
+  with 2, and it then says that the contact was recorded. If the disk takes the row but can't sync
+  it, that's a warning. If a write fails and the file can't be read back, it exits with 2 and says
+  that the contact may have been recorded.

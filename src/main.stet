@@ -13,7 +13,7 @@ import ./message { Message, Version }
 import ./office { Office, Rejected, read_office, with_contact }
 import ./report
 import ./roster { Roster, read_roster }
-import ./sheet { Problem }
+import ./sheet { Place, Problem }
 
 // Shows which households heard a school bulletin. FOLDER holds students.csv, guardians.csv,
 // bulletins.csv, sends.csv and results.csv, and may hold office.csv.
@@ -84,13 +84,13 @@ fn run(options: Options) -> (Text, List<Problem>) {
     known,
   )
 
-  office_text = if new_contact is some(typed) {
-    some(record("{folder}/office.csv", typed, now, district, known))
+  contacted = if new_contact is some(typed) {
+    record("{folder}/office.csv", typed, now, district, known)
+  } else if read_if_there("{folder}/office.csv") is some(text) {
+    read_office(text, district, known)
   } else {
-    read_if_there("{folder}/office.csv")
+    Office {}
   }
-
-  contacted = if office_text is some(text) { read_office(text, district, known) } else { Office {} }
 
   if options.bulletin is some(id) and not known.has(id) {
     fail NotFound { reason: "there's no bulletin called {id}" }
@@ -134,7 +134,7 @@ fn contact_to_record(options: Options, now: Moment) -> Contact? {
   }
 }
 
-// Returns the file's new text. Other runs wait their turn, and the file is replaced whole, so
+// Returns what the file then holds. Other runs wait their turn, and the file is replaced whole, so
 // neither a report nor a crash can see part of a row.
 fn record(
   path: Path,
@@ -142,15 +142,34 @@ fn record(
   now: Moment,
   district: Roster,
   known: Map<Text, Bulletin>,
-) -> Text {
-  var saved = ""
+) -> Office {
+  var saved = "", warnings = List<Problem>()
   io.update(path, contents => {
     had = contents.map(bytes => copy (bytes.utf8() else fail io.error(path, :not_utf8)))
     saved = with_contact(had, typed, now, district, known)
     copy saved.bytes
-  })
+  }) catch io.Error(cause) {
+    if saved.is_empty() or not is_in_place(path, saved) { fail cause }
 
-  saved
+    place = Place { file: "office.csv", line: saved.count("\n") }
+    warnings.push(
+      place.problem("this was recorded, but a power cut may lose it ({cause.unquoted()})")
+    )
+  }
+
+  contacted = read_office(saved, district, known)
+  Office { ..contacted, warnings: contacted.warnings + warnings }
+}
+
+// A save's last sync can fail when the new file is already there, and others may since have added
+// to it.
+fn is_in_place(path: Path, saved: Str) -> Bool {
+  has = read_if_there(path) catch cause {
+    Log.line("heard: the contact may have been recorded, so check the home's history")
+    fail cause
+  }
+
+  has is some(text) and text.starts_with(saved)
 }
 
 fn read_if_there(path: Path) -> Text? {

@@ -1,7 +1,10 @@
 // These tests run the real main on a simulated machine, on a day with the office's own contacts.
 
+import tasks
 import time
-import server/scenarios { CommandResult, read_file, run_command, start_command, write_file }
+import server/scenarios {
+  check_concurrent, main_host, CommandResult, read_file, run_command, start_command, write_file,
+}
 import ./main
 
 const closing = """
@@ -357,5 +360,81 @@ test "a contact is kept when the reader of its history stops early" with scenari
     heard.close_output()
     expect heard.wait_for_exit(1s) == 141
     expect read_file("day/office.csv") == "{columns}{h1_told}\n"
+  })
+}
+
+const earlier = "2026-01-07T10:10:00-06:00,close,2,H3,told,,Lee,"
+
+fn tell(household: Str) -> Text { tell_h1.replace("H1", household) }
+
+test "a record and another command at once act as if one had waited" with scenarios {
+  second = each(tell("H2"), "history day")
+  has_file = each(false, true)
+  on(small_day, () => {
+    if has_file { write_file("day/office.csv", "{columns}{earlier}") }
+    check_concurrent(tell_h1, second)
+  })
+}
+
+test "three staff who record at once lose nothing, even if there's no file yet" with scenarios {
+  homes: List<Text> = ["H1", "H2", "H3"]
+  on(small_day, () => {
+    runs = simulate(only: [], () => tasks.map(homes, home => run_command(tell(home))))
+    expect runs.all(run => run.exit_code == 0)
+
+    text = read_file("day/office.csv") else panic("it was just made")
+    expect text.starts_with(columns)
+    expect text.lines()[1..].sorted().join("\n")
+      == homes.map(home => h1_told.replace("H1", home)).join("\n")
+  })
+}
+
+test "whatever fails, a contact is recorded whole or not at all" with scenarios {
+  had: Text? = each(none, "{columns}{earlier}\n")
+  on(small_day, () => {
+    if had is some(text) { write_file("day/office.csv", text) }
+    heard = simulate(() => run_command(tell_h1))
+    has = read_file("day/office.csv")
+    is_recorded = has == "{had else columns}{h1_told}\n"
+    expect is_recorded or has == had
+    if heard.exit_code == 0 { expect is_recorded }
+    if heard.exit_code == 3 { expect heard.stderr.contains("a power cut may lose it") }
+
+    // Nothing is left behind that would stop the next caller.
+    expect run_command(tell("H2")).exit_code == 0
+  })
+}
+
+test "whatever the disk fails to do, record says truly whether it recorded" with scenarios {
+  on(small_day, () => {
+    write_office(earlier)
+    heard = simulate(only: [:error], () => run_command(tell_h1))
+
+    // As for history, the exit code is also 2 if the output can't be written.
+    is_output_lost = heard.stderr.contains("the output is incomplete")
+    expect heard.stderr.contains("the contact was recorded") == is_output_lost
+    (had, has) = ("{columns}{earlier}\n", read_file("day/office.csv"))
+    if heard.stderr.contains("may have been recorded") {
+      // It can't tell only if the write fails, and then so does reading the file back.
+      expect heard.exit_code == 2 and (has == had or has == "{had}{h1_told}\n")
+    } else {
+      expect has
+        == if heard.exit_code is 0 | 3 or is_output_lost { "{had}{h1_told}\n" } else { had }
+    }
+  })
+}
+
+test "a full disk records nothing, and the reports don't need to write" with scenarios {
+  on(small_day, () => {
+    write_office(earlier)
+    main_host().edit_disk(disk => { disk.free_bytes = 0 })
+    heard = run_command(tell_h1)
+    expect heard.exit_code == 2 and heard.stdout == "" and heard.stderr.contains("office.csv")
+    expect not heard.stderr.contains("recorded")
+    expect read_file("day/office.csv") == "{columns}{earlier}\n"
+
+    changes = main_host().edit_disk(disk => disk.changes_tried)
+    expect run_command("calls day").exit_code == 0 and run_command("history day").exit_code == 0
+    expect main_host().edit_disk(disk => disk.changes_tried) == changes
   })
 }
