@@ -60,8 +60,11 @@ const exit_pipe_closed: u8 = 141
 
 // Returns the whole report, so that a refused run prints no part of a list.
 fn run(options: Options) -> (Text, List<Problem>) {
-  // Rule 11. A report never writes anything.
-  claim if options.command is not :record(_, _, _, _) { record never called }
+  // Rule 11. A report never writes anything, or consults the clock.
+  claim if options.command is not :record(_, _, _, _) {
+    record never called and Clock.now never called
+  }
+
   claim never uses files except [files.read, record]
 
   (folder, household): (Path, Text?) = match options.command {
@@ -70,8 +73,7 @@ fn run(options: Options) -> (Text, List<Problem>) {
     :record(operand, id, _, _) => (operand.path(), id)
   }
 
-  now = Clock.now()
-  new_contact = contact_to_record(options, now)
+  new_contact = contact_to_record(options)
 
   district =
     read_roster(io.read_text("{folder}/students.csv"), io.read_text("{folder}/guardians.csv"))
@@ -84,7 +86,7 @@ fn run(options: Options) -> (Text, List<Problem>) {
     known,
   )
 
-  contacted = if new_contact is some(typed) {
+  contacted = if new_contact is some((typed, now)) {
     record("{folder}/office.csv", typed, now, district, known)
   } else if read_if_there("{folder}/office.csv") is some(text) {
     read_office(text, district, known)
@@ -114,7 +116,8 @@ fn run(options: Options) -> (Text, List<Problem>) {
   (sections.join("\n\n"), district.warnings + log.warnings + contacted.warnings)
 }
 
-fn contact_to_record(options: Options, now: Moment) -> Contact? {
+// Returns the contact that the command line gives, if it's a record, and the time now.
+fn contact_to_record(options: Options) -> (Contact, Moment)? {
   :record(_, household, word, details) = options.command else return none
   bulletin = options.bulletin else fail Rejected { reason: "--bulletin is needed" }
   response = Response.from_name(word) else {
@@ -122,7 +125,8 @@ fn contact_to_record(options: Options, now: Moment) -> Contact? {
     fail Rejected { reason: "the result has to be one of {words}" }
   }
 
-  Contact {
+  now = Clock.now()
+  typed = Contact {
     at: details.at?.moment() else now,
     bulletin,
     version: details.version,
@@ -132,6 +136,8 @@ fn contact_to_record(options: Options, now: Moment) -> Contact? {
     staff: details.staff,
     note: details.note?.text(),
   }
+
+  (typed, now)
 }
 
 // Returns what the file then holds. Other runs wait their turn, and the file is replaced whole, so
