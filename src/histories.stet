@@ -4,7 +4,9 @@ import ./bulletins { Bulletin }
 import ./contact { Contact }
 import ./message { Message, Version, receipt }
 import ./roster { Home, Roster, address_key, school_key }
-import ./standing { Attempt, OfficeAttempt, Receipt, Route, Standing, receipts, standing }
+import ./standing {
+  Attempt, OfficeAttempt, Receipt, Route, Standing, is_receipt_of, receipts, standing,
+}
 
 pub data History {
   household: Text,
@@ -186,7 +188,7 @@ proof fn last_arrival_bears_on(home: Home, messages: [Message], roster: Roster, 
   }
 }
 
-spec fn is_filed(by_home: Map<Text, List<Attempt>>, household: Text, attempt: Attempt) -> Bool {
+spec fn is_filed<T: Equal>(by_home: Map<Text, List<T>>, household: Text, attempt: T) -> Bool {
   by_home.get(household) is some(attempts) and attempts.has(attempt)
 }
 
@@ -291,18 +293,56 @@ fn contacts_by_home(
   }
 
   var by_home = Map<Text, List<OfficeAttempt>>()
-  for contact in contacts {
-    for (household, route) in homes_for(contact, roster, current) {
-      by_home.get_or_insert(household, []).push(OfficeAttempt { contact, route })
+  for at, contact in contacts {
+    invariant every household, _ in roster.homes {
+      every attempt: OfficeAttempt {
+        is_filed(by_home, household, attempt)
+          == (contacts[..at].has(attempt.contact)
+            and office_route(attempt.contact, household, roster, current) == attempt.route)
+      }
     }
+
+    add_contact(edit by_home, contact, homes_for(contact, roster, current))
   }
 
   by_home
 }
 
+fn add_contact(
+  edit by_home: Map<Text, List<OfficeAttempt>>,
+  contact: Contact,
+  homes: [(Text, Route)],
+) {
+  claim every household: Text {
+    every attempt: OfficeAttempt {
+      is_filed(by_home, household, attempt)
+        == (is_filed(old by_home, household, attempt)
+          or (attempt.contact == contact and homes.has((household, attempt.route))))
+    }
+  }
+
+  for at, (household, route) in homes {
+    invariant every other: Text {
+      every attempt: OfficeAttempt {
+        is_filed(by_home, other, attempt)
+          == (is_filed(old by_home, other, attempt)
+            or (attempt.contact == contact and homes[..at].has((other, attempt.route))))
+      }
+    }
+
+    by_home.get_or_insert(household, []).push(OfficeAttempt { contact, route })
+  }
+}
+
 // A contact matters to other homes only if it left an old version on a phone that they have on
 // file.
 fn homes_for(contact: Contact, roster: Roster, current: Version) -> List<(Text, Route)> {
+  claim every household, _ in roster.homes {
+    every route: Route {
+      result.has((household, route)) == (office_route(contact, household, roster, current) == route)
+    }
+  }
+
   phone = contact.phone else return [(contact.household, :own)]
   is_placeholder = roster.is_placeholder(phone)
   route = addressee_route(roster.is_listed_by(phone, contact.household), is_placeholder)
@@ -342,6 +382,27 @@ spec fn is_cleared_by(
         and receipt(other.reports) is some(stale) {
       stale.at < last.at
     }
+  }
+}
+
+// Every receipt of another version came before this time.
+pub spec fn old_news_is_before(
+  at: Moment,
+  attempts: [Attempt],
+  office: [OfficeAttempt],
+  current: Version,
+) -> Bool {
+  every other: Receipt {
+    if is_receipt_of(other, attempts, office) and other.version != current { other.at < at }
+  }
+}
+
+pub spec fn has_last_word(attempts: [Attempt], office: [OfficeAttempt], current: Version) -> Bool {
+  any heard: Receipt {
+    is_receipt_of(heard, attempts, office)
+      and heard.is_sure
+      and heard.version == current
+      and old_news_is_before(heard.at, attempts, office, current)
   }
 }
 
@@ -403,6 +464,11 @@ pub fn histories(
   }
 
   claim every history in result {
+    (history.standing is :reached(_))
+      == has_last_word(history.attempts, history.office, bulletin.current.version)
+  }
+
+  claim every history in result {
     if history.standing is :reached(last) {
       last.version == bulletin.current.version
         and is_cleared_by(last, history.household, messages, contacts, roster)
@@ -417,16 +483,19 @@ pub fn histories(
 
     attempts: List<Attempt> = by_home.get(household) else []
     office: List<OfficeAttempt> = office_by_home.get(household) else []
-    if bulletin.is_for(home)
-        or attempts.any(attempt => attempt.route is not :shared)
-        or office.any(attempt => attempt.route is not :shared) {
-      found.push(History {
-        household,
-        home,
-        attempts,
-        office,
-        standing: standing(receipts(attempts, office), bulletin.current.version),
-      })
+    is_tracked = bulletin.is_for(home)
+      or attempts.any(attempt => attempt.route is not :shared)
+      or office.any(attempt => attempt.route is not :shared)
+    prove is_tracked == concerns(bulletin, household, home, messages, contacts)
+
+    if is_tracked {
+      heard = standing(receipts(attempts, office), bulletin.current.version)
+      prove if heard is :reached(last) {
+        is_cleared_by(last, household, messages, contacts, roster)
+      }
+
+      prove (heard is :reached(_)) == has_last_word(attempts, office, bulletin.current.version)
+      found.push(History { household, home, attempts, office, standing: heard })
     }
   }
 

@@ -3,10 +3,13 @@
 
 import ./bulletins { Bulletin }
 import ./contact { Contact }
-import ./histories { History, are_attempts_at, are_contacts_at, call_list, concerns, histories }
+import ./histories {
+  History, are_attempts_at, are_contacts_at, call_list, concerns, has_last_word, histories,
+  old_news_is_before,
+}
 import ./message { Message, Version, receipt }
 import ./roster { Home, Roster }
-import ./standing { is_last_word, receipts }
+import ./standing { Receipt, is_receipt_of }
 
 spec fn entries(calls: [History], household: Text) -> Int {
   calls.count(entry => entry.household == household)
@@ -185,6 +188,87 @@ pub proof fn no_home_is_left_with_old_news(
   who_is_called(bulletin, messages, contacts, roster, household)
 }
 
+// Rules 3 and 10. So is a home that last heard a superseded version from the office.
+pub proof fn no_home_is_left_with_the_offices_old_news(
+  bulletin: Bulletin,
+  messages: List<Message>,
+  contacts: List<Contact>,
+  roster: Roster,
+  household: Text,
+  superseded: Contact,
+) {
+  require contacts.has(superseded) and superseded.version < bulletin.current.version
+  require roster.homes.get(household) is some(home)
+    and concerns(bulletin, household, home, messages, contacts)
+    and may_have_reached(superseded, household, home, roster)
+    and heard_nothing_after(superseded.at, household, home, messages, contacts)
+
+  claim entries(call_list(histories(bulletin, messages, contacts, roster)), household) == 1
+
+  who_is_called(bulletin, messages, contacts, roster, household)
+}
+
+// Rules 8 and 10. One more contact can take only its own home off the call list, and only with the
+// current version. It can put another home on the list only by leaving an old version on a phone.
+// A voicemail at a placeholder does neither.
+pub proof fn contact_clears_only_its_own_home(
+  bulletin: Bulletin,
+  messages: List<Message>,
+  before: List<Contact>,
+  after: List<Contact>,
+  roster: Roster,
+  household: Text,
+  added: Contact,
+) {
+  require every contact: Contact {
+    after.has(contact) == (before.has(contact) or contact == added)
+  }
+
+  spec had = entries(call_list(histories(bulletin, messages, before, roster)), household)
+  spec has = entries(call_list(histories(bulletin, messages, after, roster)), household)
+  spec is_current = added.version == bulletin.current.version
+  spec is_real_voicemail = added.response is :voicemail
+    and not (added.phone is some(phone) and roster.is_in_many_homes(phone))
+  claim if has < had {
+    added.household == household and is_current and (added.response is :told or is_real_voicemail)
+  }
+
+  claim if has > had {
+    added.household == household or (is_real_voicemail and not is_current)
+  }
+
+  contact_changes_few_needs(bulletin, messages, before, after, roster, household, added)
+
+  // So `had` is 1 just if a call was needed, and `has` just if one is needed now.
+  who_is_called(bulletin, messages, before, roster, household)
+  who_is_called(bulletin, messages, after, roster, household)
+}
+
+proof fn contact_changes_few_needs(
+  bulletin: Bulletin,
+  messages: [Message],
+  before: [Contact],
+  after: [Contact],
+  roster: Roster,
+  household: Text,
+  added: Contact,
+) {
+  require every contact in before { after.has(contact) }
+  require every contact in after { before.has(contact) or contact == added }
+
+  spec needed = needs_call(bulletin, messages, before, roster, household)
+  spec needs = needs_call(bulletin, messages, after, roster, household)
+  spec is_current = added.version == bulletin.current.version
+  claim if roster.homes.get(household) is some(home) and needed and not needs {
+    is_current and surely_reached(added, household, home, roster)
+  }
+
+  claim if roster.homes.get(household) is some(home) and needs and not needed {
+    added.household == household
+      or (not is_current and may_have_reached(added, household, home, roster))
+  }
+}
+
 // Rule 8. Adding a message to a placeholder, whatever its version and results, takes no home off
 // the call list, and puts none on it but the addressee's.
 pub proof fn placeholder_counts_only_against_its_addressee(
@@ -245,7 +329,52 @@ proof fn reached_if_current_last(
   require are_attempts_at(history.home, history.attempts, messages, roster)
   require are_contacts_at(history.household, history.office, contacts, roster, current)
 
-  spec all = receipts(history.attempts, history.office)
-  claim (any heard in all { is_last_word(heard, all, current) })
-    == got_current_last(history.household, history.home, messages, contacts, roster, current)
+  spec attempts = history.attempts
+  spec office = history.office
+  spec household = history.household
+  claim has_last_word(attempts, office, current)
+    == got_current_last(household, history.home, messages, contacts, roster, current)
+
+  home = history.home
+  prove every message in messages {
+    if may_have_gone_to(message, home, roster) and receipt(message.reports) is some(heard) {
+      any attempt in attempts {
+        attempt.receipt() is some(found)
+          and is_receipt_of(found, attempts, office)
+          and found.version == message.version
+          and heard.at <= found.at
+          and if surely_went_to(message, home, roster) { found.is_sure and found.at == heard.at }
+      }
+    }
+  }
+
+  prove every attempt in office {
+    if may_have_reached(attempt.contact, household, home, roster) {
+      attempt.receipt() is some(found)
+        and is_receipt_of(found, attempts, office)
+        and found.version == attempt.contact.version
+        and found.at == attempt.contact.at
+        and found.is_sure == surely_reached(attempt.contact, household, home, roster)
+    }
+  }
+
+  prove every at: Moment {
+    old_news_is_before(at, attempts, office, current)
+      == is_after_old_news(at, household, home, messages, contacts, roster, current)
+  }
+
+  prove every heard: Receipt {
+    if is_receipt_of(heard, attempts, office) and heard.is_sure {
+      (any message in messages {
+        surely_went_to(message, home, roster)
+          and message.version == heard.version
+          and receipt(message.reports)?.at == heard.at
+      })
+        or (any contact in contacts {
+          surely_reached(contact, household, home, roster)
+            and contact.version == heard.version
+            and contact.at == heard.at
+        })
+    }
+  }
 }

@@ -41,12 +41,13 @@ pub fn OfficeAttempt.receipt(self) -> Receipt? {
   }
 }
 
+pub spec fn is_receipt_of(found: Receipt, attempts: [Attempt], office: [OfficeAttempt]) -> Bool {
+  (any attempt in attempts { attempt.receipt() == found })
+    or (any attempt in office { attempt.receipt() == found })
+}
+
 pub fn receipts(attempts: [Attempt], office: [OfficeAttempt]) -> List<Receipt> {
-  claim every found: Receipt {
-    result.has(found)
-      == ((any attempt in attempts { attempt.receipt() == found })
-        or (any attempt in office { attempt.receipt() == found }))
-  }
+  claim every found: Receipt { result.has(found) == is_receipt_of(found, attempts, office) }
 
   attempts.filter_map(attempt => attempt.receipt())
     + office.filter_map(attempt => attempt.receipt())
