@@ -335,6 +335,7 @@ proof fn reached_if_current_last(
   claim has_last_word(attempts, office, current)
     == got_current_last(household, history.home, messages, contacts, roster, current)
 
+  // Whatever may have reached the home has a receipt there, or a later one that stands for it.
   home = history.home
   prove every message in messages {
     if may_have_gone_to(message, home, roster) and receipt(message.reports) is some(heard) {
@@ -358,23 +359,9 @@ proof fn reached_if_current_last(
     }
   }
 
+  // So the receipts show just the old news that the logs do.
   prove every at: Moment {
     old_news_is_before(at, attempts, office, current)
       == is_after_old_news(at, household, home, messages, contacts, roster, current)
-  }
-
-  prove every heard: Receipt {
-    if is_receipt_of(heard, attempts, office) and heard.is_sure {
-      (any message in messages {
-        surely_went_to(message, home, roster)
-          and message.version == heard.version
-          and receipt(message.reports)?.at == heard.at
-      })
-        or (any contact in contacts {
-          surely_reached(contact, household, home, roster)
-            and contact.version == heard.version
-            and contact.at == heard.at
-        })
-    }
   }
 }
