@@ -7,7 +7,7 @@ set -eu
 mkdir day
 awk 'BEGIN {
   students = "day/students.csv"; guardians = "day/guardians.csv"; bulletins = "day/bulletins.csv"
-  sends = "day/sends.csv"; results = "day/results.csv"; day = "2027-01-07T"
+  sends = "day/sends.csv"; results = "day/results.csv"; day = "2026-01-07T"
   print "household,name,school" > students
   print "guardian,household,name,phone,email" > guardians
   print "bulletin,version,issued,schools,text" > bulletins
@@ -44,3 +44,19 @@ grep -qx '200,000 homes: 144,000 reached, 18,000 outdated, 38,000 missed' calls
 "$PROGRAM" history day > history
 [ "$(grep -c '^H' history)" = 200000 ]
 echo "Both commands took $(( $(date +%s) - start )) s"
+
+# The office has tried every home once, and told half of those that had heard nothing at a real phone.
+awk 'BEGIN {
+  print "time,bulletin,version,household,result,phone,by,note"
+  for (n = 0; n < 200000; n++) {
+    result = n >= 20000 && n % 20 == 0 ? "told" : n < 20000 ? "voicemail" : "busy"
+    printf "2026-01-07T10:30:00Z,snow,2,H%d,%s,312%07d,Pat,note %d\n", n, result, n < 20000 ? 0 : n, n
+  }
+}' > day/office.csv
+
+start=$(date +%s)
+"$PROGRAM" record day H1 told --bulletin snow --version 2 --by Lee > recorded
+grep -qx '200,000 homes: 153,001 reached, 18,000 outdated, 28,999 missed' recorded
+grep -q '^H1: reached .*(office told)$' recorded
+[ "$(wc -l < day/office.csv)" = 200002 ]
+echo "Recording one more contact took $(( $(date +%s) - start )) s"
