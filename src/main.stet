@@ -193,6 +193,8 @@ fn warn(warnings: [Problem]) {
 }
 
 pub fn main() -> u8 {
+  claim never uses files except [run]
+
   options = cli.read<Options>("heard") catch e { return cli.report(e) }
   (output, warnings) = run(options) catch e {
     return match e {

@@ -21,6 +21,11 @@ pub type Means = logged(Channel, Outcome) | office(Response)
 pub type Standing = missed | outdated(Receipt) | reached(Receipt)
 
 pub fn Attempt.receipt(self) -> Receipt? {
+  claim result?.at == receipt(@message.reports)?.at
+  claim if result is some(found) {
+    found.version == @message.version and found.is_sure == (@route is :own)
+  }
+
   report = try receipt(@message.reports)
   Receipt {
     at: report.at,
@@ -32,6 +37,13 @@ pub fn Attempt.receipt(self) -> Receipt? {
 
 // Staff who spoke to an adult know whom they reached, whatever the phone.
 pub fn OfficeAttempt.receipt(self) -> Receipt? {
+  claim (result is none) == (@contact.response is :no_answer | :busy | :voicemail_full)
+  claim if result is some(found) {
+    found.at == @contact.at
+      and found.version == @contact.version
+      and found.is_sure == not (@contact.response is :voicemail and @route is not :own)
+  }
+
   if not @contact.response.is_received { return none }
   Receipt {
     at: @contact.at,
