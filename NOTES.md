@@ -1,7 +1,12 @@
 # Notes
 
 ## Open questions
-There are none.
+- Which office should call a home whose children attend different schools? The ticket for
+  `--by-school` puts each entry under "the school that the home's children attend", as if there were
+  just one. Rule 5 forbids an entry under each, and two offices would phone the same family. For now
+  it goes under the school of its first child in students.csv who attends one of the bulletin's
+  schools, or of its first child if none does. So the other school's group doesn't show or count that
+  home, and that school gets no heading if it has nobody else to call.
 
 ## Rules that must always hold
 1. A message that was merely sent never counts as received.
@@ -10,7 +15,7 @@ There are none.
 3. A home whose latest delivery was a superseded version stays on the call list, even if it had the
    correction earlier. If it came to the home's own guardian, that's so whatever the address.
 4. Reaching one of a child's homes never takes the other off the call list.
-5. Siblings in one home make one entry, whichever schools they attend.
+5. Siblings in one home make one entry, whichever schools they attend, even with `--by-school`.
 6. A home that got the current version last, at an address on file, isn't called.
 7. A log row that can't be read or placed is never dropped in silence.
 8. No message or office voicemail to an address that five or more homes list ever takes a home off
@@ -21,6 +26,8 @@ There are none.
 10. A contact clears only its own home, and only with the current version. A superseded version that
     arrives later puts that home back on the list.
 11. Without office.csv, the reports go by the other five files alone. Neither ever writes anything.
+12. Grouping by school never changes who needs a call.
+13. Without `--by-school`, nothing is grouped, and no command's output depends on the grouping.
 
 ## Other rules
 - The program reads CSV files of its own design. A vendor's export has to be mapped onto them.
@@ -58,7 +65,13 @@ There are none.
 - A home's history shows someone else's message to a shared address only if it was the last to bring
   its version there, and doesn't name them. Of several at one instant, it's the first that was sent.
 - The call list has missed homes first, and then outdated ones, each in the order of students.csv.
-  Each bulletin has its own list.
+  Each bulletin has its own list. With `--by-school`, that's the order within each group.
+- Groups come in the order in which students.csv first names their schools, spelled as they are
+  there, even if that row's home isn't called. A school with nobody to call has no group, and one that
+  the bulletin doesn't name has one like any other.
+- Homes with no child come last, under `No school on file`. A school that's really called that has a
+  group of its own.
+- A bulletin's opening lines count the whole district, with or without `--by-school`.
 - Times are shown at the offset of the current version's `issued` time. The reports never compare
   them with the clock.
 - A repeated row in sends.csv or results.csv counts once.
