@@ -33,8 +33,8 @@ pub type Roster {
   pub readonly homes: Map<Text, Home> = Map(),
   pub readonly home_of_guardian: Map<Text, Text> = Map(),
   pub readonly warnings: List<Problem> = [],
+  pub readonly schools: Map<Text, Text> = Map(),  // each key's first spelling, in the file's order
   homes_at_address: Map<Text, Set<Text>> = Map(),
-  school_keys: Set<Text> = Set(),
 }
   // The index of guardians agrees with the homes, both ways. So nobody is a guardian in two.
   claim every id, household in @home_of_guardian {
@@ -105,7 +105,7 @@ fn Roster.add_student(edit self, row: StudentRow) {
 
   edit home = @homes.get_or_insert(row.household, Home {})
   _ = home.children.push_unique(Child { name: row.name, school: row.school })
-  @school_keys.add(school_key(row.school))
+  _ = @schools.get_or_insert(school_key(row.school), row.school)
 }
 
 // A guardian has just one home. Otherwise one message to them would clear two.
@@ -239,7 +239,7 @@ pub fn Roster.is_placeholder(self, address: Str) -> Bool {
   homes.size >= fewest_homes_at_placeholder
 }
 
-pub fn Roster.has_school(self, school: Str) -> Bool { @school_keys.has(school_key(school)) }
+pub fn Roster.has_school(self, school: Str) -> Bool { @schools.has(school_key(school)) }
 
 pub fn school_key(school: Str) -> Text { unicode.name_key(school) }
 

@@ -21,6 +21,11 @@ test "siblings share a home, and a child may have two" {
   expect roster.has_school("ELM") and not roster.has_school("Ash")
 }
 
+test "schools keep the order and the spelling of the rows that first name them" {
+  rows = "household,name,school\nH1,Mia,elm\nH2,Zoe, Oak \nH1,Leo,Ash\nH3,Sam,ELM"
+  expect read_roster(rows, header).schools.values() == ["elm", "Oak", "Ash"]
+}
+
 test "an address is found however it's spelled, in each home that lists it" {
   roster = read_roster(
     students,
