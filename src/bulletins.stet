@@ -3,7 +3,7 @@
 import csv
 import time
 import ./message { Version }
-import ./roster { Home, Roster, school_key }
+import ./roster { Child, Home, Roster, school_key }
 import ./sheet { Filled, Place }
 
 pub data Edition { version: Version, issued: Moment, offset: time.Offset, text: Text }
@@ -139,5 +139,9 @@ pub spec fn Bulletin.covers(self, key: Text) -> Bool { @is_for_all or @school_ke
 pub fn Bulletin.is_for(self, home: Home) -> Bool {
   claim result == any child in home.children { @covers(school_key(child.school)) }
 
-  home.children.any(child => @is_for_all or @school_keys.has(school_key(child.school)))
+  home.children.any(child => @is_for_child(child))
+}
+
+pub fn Bulletin.is_for_child(self, child: Child) -> Bool {
+  @is_for_all or @school_keys.has(school_key(child.school))
 }
