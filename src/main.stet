@@ -23,10 +23,15 @@ data Options {
 }
 
 type Command =
-  | calls(folder: cli.File)  // list the homes that were missed or have an outdated version
+  // list the homes that were missed or have an outdated version
+  | calls(folder: cli.File, CallsOptions)
   | history(folder: cli.File, HistoryOptions)  // show each home's sends, results and contacts
   // add a contact to office.csv, and show that home's history
   | record(folder: cli.File, household: Text, result: Text, RecordOptions)
+
+data CallsOptions {
+  is_by_school: Bool,  // group the list by school, for each office to call its own homes
+}
 
 data HistoryOptions {
   household: Text?,  // show only this home
@@ -41,6 +46,7 @@ data RecordOptions {
 }
 
 Options is cli.Cli { bulletin as "--bulletin ID", command as "COMMAND" }
+CallsOptions is cli.Cli { is_by_school as "--by-school" }
 HistoryOptions is cli.Cli { household as "--household ID" }
 
 RecordOptions is cli.Cli {
@@ -68,7 +74,7 @@ fn run(options: Options) -> (Text, List<Problem>) {
   claim never uses files except [files.read, record]
 
   (folder, household): (Path, Text?) = match options.command {
-    :calls(operand) => (operand.path(), none)
+    :calls(operand, _) => (operand.path(), none)
     :history(operand, view) => (operand.path(), view.household)
     :record(operand, id, _, _) => (operand.path(), id)
   }
@@ -108,7 +114,8 @@ fn run(options: Options) -> (Text, List<Problem>) {
     messages: [Message] = log.by_bulletin.get(id) else []
     all = histories(bulletin, messages, contacted.about(id), district)
     sections.push(match options.command {
-      :calls(_) => report.calls(id, bulletin.current, all)
+      :calls(_, view) if view.is_by_school => report.calls_by_school(id, bulletin, all, district)
+      :calls(_, _) => report.calls(id, bulletin.current, all)
       :history(_, _) | :record(_, _, _, _) => report.history(id, bulletin.current, all, household)
     })
   }

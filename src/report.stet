@@ -3,26 +3,48 @@
 import printf { replace_control_chars }
 import unicode
 import zone
-import ./bulletins { Edition }
+import ./bulletins { Bulletin, Edition }
 import ./fallbacks { Step, Trail, final_outcome, trails }
+import ./groups { Group, by_school }
 import ./histories { History, call_list }
 import ./message { Outcome }
-import ./roster { Guardian, Home }
+import ./roster { Guardian, Home, Roster }
 import ./standing { Attempt, OfficeAttempt, Receipt, Route }
+
+const nobody_to_call = "\nThere's nobody to call.\n"
 
 pub fn calls(bulletin: Str, current: Edition, all: [History]) -> Text {
   var output = heading(bulletin, current, all)
   to_call = call_list(all)
-  if to_call.is_empty() { output.add("\nThere's nobody to call.\n") }
+  if to_call.is_empty() { output.add(nobody_to_call) }
 
-  for history in to_call {
-    output.add("\n{line(verdict(history, current))}")
-    tried = tried_lines(history).map(words => row("Tried", words))
-    office = history.office.map(attempt => row("Office", contact_text(attempt, current)))
-    output.add(unicode.format_table(members(history) + tried + office, []))
+  for history in to_call { output.add(entry(history, current)) }
+  output
+}
+
+pub fn calls_by_school(id: Str, bulletin: Bulletin, all: [History], roster: Roster) -> Text {
+  var output = heading(id, bulletin.current, all)
+  to_call = call_list(all)
+  if to_call.is_empty() { output.add(nobody_to_call) }
+
+  for group in by_school(to_call, bulletin, roster) {
+    output.add("\n{group_heading(group, roster)}")
+    for history in group.entries { output.add(entry(history, bulletin.current)) }
   }
 
   output
+}
+
+fn group_heading(group: Group, roster: Roster) -> Text {
+  name: Str = if group.school is some(key) { roster.schools[key] } else { "No school on file" }
+  line("== {name}: {group.entries.size.with_noun("home", "homes")} to call ==")
+}
+
+fn entry(history: History, current: Edition) -> Text {
+  tried = tried_lines(history).map(words => row("Tried", words))
+  office = history.office.map(attempt => row("Office", contact_text(attempt, current)))
+  "\n{line(verdict(history, current))}"
+    + unicode.format_table(members(history) + tried + office, [])
 }
 
 // Shows every home's history, or just one's. The heading counts them all either way.
