@@ -292,3 +292,18 @@ pub fn office_district(seed: u64) -> District {
   repeats = visits.first_items(rng.below(3)).map(visit => Visit { ..visit, zone: :india })
   District { ..day, sends: day.sends.first_items(rng.below(12)), visits: visits + repeats }
 }
+
+// A day with the office's contacts, on which a home may have children at several schools or at
+// none, and each version is for just one school.
+pub fn sibling_district(seed: u64) -> District {
+  var rng = random.new(seed +% 2)
+  day = office_district(seed)
+  students = List.filled_by(1 + rng.below(7), _ => Student {
+    household: one_of(edit rng, Household.all),
+    name: one_of(edit rng, Pupil.all),
+    school: one_of(edit rng, School.all),
+  })
+
+  drafts = day.drafts.map(draft => Issue { ..draft, schools: [one_of(edit rng, students).school] })
+  District { ..day, students, drafts }
+}

@@ -1,7 +1,9 @@
 // These tests run the real main on a simulated machine that holds the files in example/, or those
 // of a generated district.
 import server/scenarios { CommandResult, read_file, run_command, start_command, write_file }
-import ./districts { District, Spelled, busy_district, crowded_district, office_district }
+import ./districts {
+  District, Spelled, busy_district, crowded_district, office_district, sibling_district,
+}
 import ./report_model { call_lines, history_lines, warning_count, without_layout }
 
 fn with_example(scene: fn()) {
@@ -440,6 +442,12 @@ test "a history marks a placeholder phone, however each home spells it" with sce
     """
 }
 
+// Each entry of a call list, and each bulletin's opening lines, exactly as they're printed.
+fn paragraphs(output: Str) -> List<Text> {
+  all = output.split_text("\n\n").map(paragraph => copy paragraph.trim())
+  all.filter(paragraph => not paragraph.starts_with("== ")).sorted()
+}
+
 fn expect_model(district: District) {
   scenarios.run(main, autostart: false, () => {
     for (name, text) in district.files() { write_file("day/{name}", text) }
@@ -447,6 +455,11 @@ fn expect_model(district: District) {
     expect without_layout(calls.stdout) == call_lines(district)
     expect calls.stderr.count("\n") == warning_count(district)
     expect calls.exit_code == if warning_count(district) == 0 { 0 } else { 3 }
+
+    grouped = run_command("calls day --by-school")
+    expect without_layout(grouped.stdout) == call_lines(district, is_by_school: true)
+    expect paragraphs(grouped.stdout) == paragraphs(calls.stdout)
+    expect grouped.stderr == calls.stderr and grouped.exit_code == calls.exit_code
 
     history = run_command("history day")
     expect without_layout(history.stdout) == history_lines(district)
@@ -468,4 +481,9 @@ test "a generated day with placeholders matches the model" (seed: u64) with scen
 
 test "a generated day with the office's contacts matches the model" (seed: u64) with scenarios {
   expect_model(office_district(seed))
+}
+
+test "a generated day with siblings at several schools matches the model" (seed: u64)
+    with scenarios {
+  expect_model(sibling_district(seed))
 }

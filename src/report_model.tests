@@ -2,7 +2,8 @@
 // calls nothing of the program's, and replays the morning a tick at a time.
 
 import ./districts {
-  Address, Listing, District, Household, Issue, Send, Topic, Visit, Zone, last_tick, send_id,
+  Address, Listing, District, Household, Issue, School, Send, Topic, Visit, Zone, last_tick,
+  send_id,
 }
 
 // Results of one instant are shown in this order.
@@ -363,17 +364,50 @@ fn heading_lines(current: Issue, all: [Entry]) -> List<Text> {
   ]
 }
 
-pub fn call_lines(district: District) -> List<Text> {
+fn entry_lines(district: District, current: Issue, entry: Entry) -> List<Text> {
+  var lines: List<Text> = ["{entry.home.name}: {entry.verdict}"]
+  lines += member_lines(district, entry.home) + tried_lines(entry.seen)
+  lines + office_lines(entry.noted, current.zone)
+}
+
+fn school_of(district: District, topic: Topic, home: Household) -> School? {
+  attended = district.students.filter(each => each.household == home).map(each => each.school)
+  for school in attended {
+    for issue in district.issues().filter(each => each.topic == topic) {
+      if issue.schools.is_empty() or issue.schools.has(school) { return school }
+    }
+  }
+
+  attended.first()
+}
+
+fn group_lines(district: District, current: Issue, to_call: [Entry]) -> List<Text> {
+  var schools = List<School?>(), lines = List<Text>()
+  for student in district.students { _ = schools.push_unique(student.school) }
+  schools.push(none)
+
+  for school in schools {
+    here = to_call.filter(entry => school_of(district, current.topic, entry.home) == school)
+    if here.is_empty() { continue }
+    homes = if here.size == 1 { "1 home" } else { "{here.size} homes" }
+    lines.push("== {school?.name else "No school on file"}: {homes} to call ==")
+    lines += here.flat_map(entry => entry_lines(district, current, entry))
+  }
+
+  lines
+}
+
+pub fn call_lines(district: District, is_by_school: Bool = false) -> List<Text> {
   var lines = List<Text>()
   for current in current_issues(district) {
     all = entries(district, current)
     lines += heading_lines(current, all)
     to_call = those(all, "MISSED") + those(all, "OUTDATED")
     if to_call.is_empty() { lines.push("There's nobody to call.") }
-    for entry in to_call {
-      lines.push("{entry.home.name}: {entry.verdict}")
-      lines += member_lines(district, entry.home) + tried_lines(entry.seen)
-      lines += office_lines(entry.noted, current.zone)
+    lines += if is_by_school {
+      group_lines(district, current, to_call)
+    } else {
+      to_call.flat_map(entry => entry_lines(district, current, entry))
     }
   }
 
