@@ -45,6 +45,15 @@ grep -qx '200,000 homes: 144,000 reached, 18,000 outdated, 38,000 missed' calls
 [ "$(grep -c '^H' history)" = 200000 ]
 echo "Both commands took $(( $(date +%s) - start )) s"
 
+# Most homes have children at two schools, and still make one entry.
+start=$(date +%s)
+"$PROGRAM" calls day --by-school > grouped
+[ "$(grep -c '^== ' grouped)" = 300 ]
+[ "$(grep -m1 '^== ' grouped)" = '== School 0: 667 homes to call ==' ]
+[ "$(grep '^== ' grouped | tail -1)" = '== School 299: 66 homes to call ==' ]
+[ "$(grep -v '^== ' grouped | grep . | sort | cksum)" = "$(grep . calls | sort | cksum)" ]
+echo "Grouping by school took $(( $(date +%s) - start )) s"
+
 # The office has tried every home once, and told half of those that had heard nothing at a real phone.
 awk 'BEGIN {
   print "time,bulletin,version,household,result,phone,by,note"
