@@ -7,6 +7,7 @@ import system
 import time
 import ./bulletins { Bulletin, read_bulletins }
 import ./contact { Contact, Response }
+import ./groups
 import ./histories { histories }
 import ./logs { read_logs }
 import ./message { Message, Version }
@@ -72,6 +73,11 @@ fn run(options: Options) -> (Text, List<Problem>) {
   }
 
   claim never uses files except [files.read, record]
+
+  // Rule 13. Nothing is grouped without --by-school.
+  claim if not (options.command is :calls(_, view) and view.is_by_school) {
+    groups.by_school never called
+  }
 
   (folder, household): (Path, Text?) = match options.command {
     :calls(operand, _) => (operand.path(), none)

@@ -23,6 +23,8 @@ pub fn calls(bulletin: Str, current: Edition, all: [History]) -> Text {
 }
 
 pub fn calls_by_school(id: Str, bulletin: Bulletin, all: [History], roster: Roster) -> Text {
+  proved require every history in all { roster.knows_schools_of(history.home) }
+
   var output = heading(id, bulletin.current, all)
   to_call = call_list(all)
   if to_call.is_empty() { output.add(nobody_to_call) }

@@ -52,6 +52,11 @@ pub type Roster {
     }
   }
 
+  // Every child's school is among the schools.
+  claim every _, home in @homes {
+    every child in home.children { @schools.has(school_key(child.school)) }
+  }
+
 spec fn is_indexed(index: Map<Text, Set<Text>>, key: Text, household: Text) -> Bool {
   index.get(key) is some(listers) and listers.has(household)
 }
@@ -72,6 +77,10 @@ pub spec fn Roster.is_in_many_homes(self, address: Text) -> Bool {
 
 pub spec fn Roster.is_on_file(self, address: Text, home: Home) -> Bool {
   home.lists(address) and not @is_in_many_homes(address)
+}
+
+pub spec fn Roster.knows_schools_of(self, home: Home) -> Bool {
+  every child in home.children { @schools.has(school_key(child.school)) }
 }
 
 data StudentRow { household: Filled, name: Filled, school: Filled }

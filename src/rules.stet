@@ -3,6 +3,7 @@
 
 import ./bulletins { Bulletin }
 import ./contact { Contact }
+import ./groups { by_school }
 import ./histories {
   History, are_attempts_at, are_contacts_at, call_list, concerns, has_last_word, histories,
   old_news_is_before,
@@ -114,6 +115,22 @@ pub proof fn who_is_called(
   if all.find_where(history => history.household == household) is some(at) {
     reached_if_current_last(all[at], messages, contacts, roster, bulletin.current.version)
   }
+}
+
+// Rules 5 and 12. All the schools' groups together have one entry for a home that needs a call,
+// even if its children attend several, and none for any other.
+pub proof fn grouping_changes_no_call(
+  bulletin: Bulletin,
+  messages: List<Message>,
+  contacts: List<Contact>,
+  roster: Roster,
+  household: Text,
+) {
+  spec to_call = call_list(histories(bulletin, messages, contacts, roster))
+  claim by_school(to_call, bulletin, roster).sum(group => entries(group.entries, household))
+    == if needs_call(bulletin, messages, contacts, roster, household) { 1 } else { 0 }
+
+  who_is_called(bulletin, messages, contacts, roster, household)
 }
 
 // Rules 1, 2 and 4. A home is called if none of its own guardians' messages was ever reported to
