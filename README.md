@@ -8,6 +8,7 @@ version of it. The office records its own calls with it too, and so works throug
 
     tmp/heard calls example                          # who still needs a call
     tmp/heard calls example --bulletin early-close   # for just one bulletin
+    tmp/heard calls example --by-school              # in a group for each school's office
     tmp/heard history example                        # every home's sends, fallbacks and results
     tmp/heard history example --household H4         # for just one home
 
@@ -26,6 +27,19 @@ An arrow marks a fallback, as in `text bounced -> email got no result -> call vo
 An address is *on file* for a home if a guardian there lists it, and fewer than five homes do. One
 that five or more list, such as `noemail@district.org`, is a *placeholder*. A message there never
 clears a home, and is marked `(shared by too many homes)` if the addressee's home lists it.
+
+## A list for each school
+`calls --by-school` prints the same entries in groups, so that the list can be cut up and handed to
+each school's office. Each group has a heading:
+
+    == Oak Middle: 2 homes to call ==
+
+Schools come in the order of students.csv, and homes with no child come last, under
+`No school on file`. A misspelled school gets a group of its own.
+
+A home whose children attend different schools is listed just once, with all of them, so that two
+offices don't phone it. It goes under the school of its first child in students.csv who attends one
+of the bulletin's schools, or of its first child if none does.
 
 ## Recording the office's calls
     heard record FOLDER HOUSEHOLD RESULT --bulletin ID --version N --by NAME [--phone P] [--note TEXT] [--time T]
@@ -111,6 +125,10 @@ off the list.
   put another home on the list only if it's a superseded version's voicemail.
 - No message or office voicemail to a placeholder takes a home off the call list, or puts on it any
   home but the addressee's. src/rules.stet states these rules of the call list.
+- Grouping by school never changes who is called: a home on the list has one entry in just one group,
+  and no other home has any. No group is empty, no school has two, and each keeps the list's order.
+- A home with children is grouped under a school that one of them attends, and it's one of the
+  bulletin's schools if any of theirs is. Only a home with no child is grouped under no school.
 - An address is a placeholder exactly when five or more different homes list it.
 - A home is MISSED exactly when it surely received nothing. For any other home, the receipt that's
   chosen to be shown is the latest that counts for or against it.
@@ -139,6 +157,7 @@ These hold of the commands.
   accepts no contact that would be refused or left out, or that's in the future. Reading and saving
   the file, and turning the command line into a contact, are only tested.
 - `calls` and `history` write no file, and don't consult the clock.
+- Nothing is grouped without `--by-school`.
 
 ## What's only tested
 - Splitting the files into rows, cells and lists, handing each row on, and reading times.
@@ -151,13 +170,16 @@ These hold of the commands.
 - That emails and school names match in any case. The proofs take Unicode's folding as it comes.
 - Giving each bulletin its messages, the order of entries and events, that a history shows a message
   only once and leaves out other people's earlier arrivals, and linking fallbacks.
+- The order of the groups, how their schools are spelled, and that it's the first child who decides
+  between siblings' schools.
 - That a repeated contact is shown once, and that another home's note isn't shown.
 - All printed text, including the warnings, and the exit codes.
 
-Both reports are run on generated districts, with their own rosters, bulletins, versions, phones,
-emails, placeholders, contacts and time zones, and every line of each is compared with an independent
-model (src/report_model.tests). Generated and damaged logs check that each row is kept, warned of or
-refused at its line, and that no cut inside a line goes unnoticed (src/log_rows.tests).
+Both reports, and the call list by school, are run on generated districts, with their own rosters,
+bulletins, versions, phones, emails, placeholders, contacts and time zones, and every line of each is
+compared with an independent model (src/report_model.tests). Generated and damaged logs check that
+each row is kept, warned of or refused at its line, and that no cut inside a line goes unnoticed
+(src/log_rows.tests).
 
 The program only reads the folder that it's given, and only changes office.csv there, which is
 enforced as it runs. A day with 200,000 homes, 600,000 sends and 200,000 contacts takes about 5
