@@ -99,61 +99,69 @@ Each of these can keep a home off the call list, with no warning:
 - A misspelled school in students.csv.
 
 ## What's proved
-These hold for any roster, bulletin, messages and contacts, once they've been read from the files.
-They take the files at their word, so a mistyped school, time or phone number can still keep a home
-off the list.
+The proofs begin once the files have been split into rows and cells, and end before anything is
+printed or saved. They take the files at their word, so a mistyped school, time or phone number can
+still keep a home off the list.
+
+**Who is called.** src/rules.stet states the rules of the call list.
 
 - A message counts as received exactly when its results show it, by the table above. Being sent is
   never enough. It's dated by its latest delivery, or else by its first confirmation.
-- A bulletin concerns a home exactly when a child there attends one of its schools, a guardian
-  there was sent it, or the office contacted it. Each such home has one history, with its own
-  children and guardians.
-- A history has every message to the home's guardians, and the last arrival of each version at each
-  address that the home has on file. It has someone else's message only if that arrived at such an
-  address. Each is rightly marked as the home's own, not on file, shared, or shared by too many homes.
-- A history has every contact with its home, and every superseded version's voicemail that the office
-  left for another home at a phone that it has on file. It has no others, and each is rightly marked.
-- A home that the bulletin concerns is left off the call list exactly when it surely received the
-  current version, later than any other version may have come to it. Otherwise it has exactly one
-  entry, and no other home has any. It *surely* received a message to its guardian or an office
-  voicemail for it, at an address on file, and whatever the office told it. It *may* also have had
-  those at any other address, and someone else's message or voicemail at an address on file.
-- So a home is called if its guardians received nothing and the office never got through, whatever a
-  child's other home received. So is one that may have got an old version last, by a message or from
-  the office.
+- A bulletin *concerns* a home exactly when a child there attends one of its schools, a guardian
+  there was sent it, or the office contacted the home about it. No other home is called.
+- Such a home has exactly one entry, unless it surely received the current version later than it may
+  have received any other. Then it has none.
+  - It *surely* received what the office told it, and a message or an office voicemail that was meant
+    for it and arrived at an address on file.
+  - It *may* also have received its own at any other address, and anyone else's at an address on file.
+- So it's called if its guardians received nothing and the office never got through, whatever a
+  child's other home received. It's also called if it may have received an old version last.
+- It's MISSED exactly when it surely received nothing. Otherwise, the version and time on its first
+  line are those of the latest arrival that counts for or against it.
 - A contact can take only its own home off the call list, and only with the current version. It can
   put another home on the list only if it's a superseded version's voicemail.
-- No message or office voicemail to a placeholder takes a home off the call list, or puts on it any
-  home but the addressee's. src/rules.stet states these rules of the call list.
+- An address is a placeholder exactly when five or more different homes list it. No message or office
+  voicemail there takes a home off the call list, or puts on it any home but the addressee's.
+- A guardian has one home. Phone numbers match by their digits, without the 1 that begins an 11-digit
+  number.
+
+**Groups.**
+
 - Grouping by school never changes who is called: a home on the list has one entry in just one group,
   and no other home has any. No group is empty, no school has two, and each keeps the list's order.
 - A home with children is grouped under a school that one of them attends, and it's one of the
   bulletin's schools if any of theirs is. Only a home with no child is grouped under no school.
-- An address is a placeholder exactly when five or more different homes list it.
-- A home is MISSED exactly when it surely received nothing. For any other home, the receipt that's
-  chosen to be shown is the latest that counts for or against it.
-- A guardian has one home. Looking up a guardian or an address finds just the homes that list it.
-  Phone numbers match by their digits, without the 1 that begins an 11-digit number.
 
-These hold of each row, once it's been split into cells and decoded.
+**Histories.**
 
-- A student's row adds that child to that home alone. A guardian's row puts just its own addresses
-  on file, and is refused only if the guardian already has another home.
+- Each home that a bulletin concerns has one history, with its own children and guardians.
+- It has every message to those guardians, and the last arrival of each version at each address that
+  the home has on file. It has someone else's message only if that arrived at such an address.
+- It has every contact with its home. Of other homes' contacts, it has just the voicemails that left a
+  superseded version at a phone that it has on file.
+- Each message and contact is rightly marked as the home's own, not on file, shared, or shared by too
+  many homes.
+
+**Rows,** if their cells can be read.
+
+- A student's row adds that child to that home alone. A guardian's row adds just its own addresses, to
+  that home alone, and is refused only if the guardian already has another home.
 - A bulletin's row, unless it's refused, adds just the schools that it names, and leaves the highest
   version current, with that version's own text. Each version keeps its own time.
-- A send or a result, unless it's refused, is kept as it was written and displaces no other, except
-  that a result for an unknown send gets a warning instead. A new send to an unknown guardian gets a
-  warning too, as does an unknown bulletin's first. Each send ends up under its own bulletin, with
-  all of its own results and no others.
+- A send, unless it's refused, is kept as it was written, under its own bulletin, with all of its own
+  results and no others.
+- These get a warning: a result for an unknown send, a send to an unknown guardian, and the first send
+  of an unknown bulletin.
 - A result that's kept gets a warning about its date exactly when that's before its send, or more
   than 168 hours after it.
-- A contact is refused exactly when it has no name, needs a phone and has none, or gives a version
-  that its bulletin lacks. Otherwise it's kept, unless its home or bulletin is unknown or it's dated
-  before its version, and then it gets a warning. It displaces no other.
+- A contact is refused exactly when its `by` is blank, it needs a phone and has none, or it gives a
+  version that its bulletin lacks. It's left out with a warning if its home or bulletin is unknown, or
+  it's dated before its version was issued. Any other is kept.
+- No send, result or contact displaces another.
 
-These hold of the commands.
+**Commands.**
 
-- The new text that `record` makes for office.csv begins with all of the old, byte for byte. It
+- The new text that `record` makes for office.csv begins with all of the old, byte for byte. `record`
   accepts no contact that would be refused or left out, or that's in the future. Reading and saving
   the file, and turning the command line into a contact, are only tested.
 - `calls` and `history` write no file, and don't consult the clock.
@@ -168,12 +176,14 @@ These hold of the commands.
 - That staff who record at once lose nothing, and that a kill, a power cut or a failing disk leaves a
   contact recorded whole or not at all.
 - That emails and school names match in any case. The proofs take Unicode's folding as it comes.
-- Giving each bulletin its messages, the order of entries and events, that a history shows a message
-  only once and leaves out other people's earlier arrivals, and linking fallbacks.
+- That a command works out each bulletin from that bulletin's messages and contacts, and shows just
+  the bulletins and homes that were asked for.
+- The order of entries and events, that a history shows a message only once and leaves out other
+  people's earlier arrivals, and linking fallbacks.
 - The order of the groups, how their schools are spelled, and that it's the first child who decides
   between siblings' schools.
 - That a repeated contact is shown once, and that another home's note isn't shown.
-- All printed text, including the warnings, and the exit codes.
+- That every entry, group and warning is printed, all of their wording, and the exit codes.
 
 Both reports, and the call list by school, are run on generated districts, with their own rosters,
 bulletins, versions, phones, emails, placeholders, contacts and time zones, and every line of each is
@@ -182,5 +192,8 @@ each row is kept, warned of or refused at its line, and that no cut inside a lin
 (src/log_rows.tests).
 
 The program only reads the folder that it's given, and only changes office.csv there, which is
-enforced as it runs. A day with 200,000 homes, 600,000 sends and 200,000 contacts takes about 5
-seconds and 1.2 GB of memory, for any of the three commands.
+enforced as it runs. But if office.csv is a link, the file that it leads to is read and changed, even
+outside the folder.
+
+A day with 200,000 homes, 600,000 sends and 200,000 contacts takes about 5 seconds and 1.2 GB of
+memory, for any of the three commands.
