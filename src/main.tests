@@ -159,6 +159,19 @@ test "a result just a week late, and a short number from abroad, get no warning"
   })
 }
 
+test "last month's messages clear no home of a bulletin whose id is used again" with scenarios {
+  with_example(() => {
+    for name in ["sends.csv", "results.csv"] {
+      had = read_file("day/{name}") else panic("the example has this file")
+      write_file("day/{name}", had.replace("2027-01-07", "2026-12-10"))
+    }
+
+    calls = run_command("calls day")
+    expect calls.stdout.contains("5 homes: 0 reached, 0 outdated, 5 missed")
+    expect calls.exit_code == 3 and calls.stderr.count("\n") == 2
+  })
+}
+
 test "warnings aren't lost when the reader of the list stops early" with scenarios {
   with_example(() => {
     append("results.csv", "s99,2027-01-07T16:20:00Z,delivered")

@@ -1,0 +1,130 @@
+// These tests run the real main on a simulated machine, on days whose files would give a wrong call
+// list if they were taken at face value.
+
+import server/scenarios { CommandResult, run_command, write_file }
+import ./main
+
+const closing = """
+  close,1,2026-01-07T09:00:00-06:00,Oak Middle,Closing at 1:30.
+  close,2,2026-01-07T10:00:00-06:00,Oak Middle,Closing at 12:30.
+  """
+
+const heading = """
+  close: version 2, issued 2026-01-07 10:00:00 (times are UTC-06:00)
+  > Closing at 12:30.
+
+  """
+
+// The rows of each file, without its header.
+data Day {
+  students: Text,
+  guardians: Text,
+  bulletins: Text = closing,
+  sends: Text = "",
+  results: Text = "",
+}
+
+// A day on which nothing was sent to this many homes, each with one child and one guardian.
+fn homes(count: Int) -> Day {
+  names = [("Mia", "Ana"), ("Zoe", "Kim"), ("Leo", "Ben"), ("Ivy", "Joy")]
+  var students = List<Text>(), guardians = List<Text>()
+  for at, (child, guardian) in names[..count] {
+    n = at + 1
+    students.push("H{n},{child},Oak Middle")
+    guardians.push("G{n},H{n},{guardian},312-555-010{n},")
+  }
+
+  Day { students: students.join("\n"), guardians: guardians.join("\n") }
+}
+
+fn run_on(day: Day, command: Str) -> CommandResult {
+  var heard = CommandResult {}
+  scenarios.run(main.main, autostart: false, () => {
+    write_file("day/students.csv", "household,name,school\n{day.students}\n")
+    write_file("day/guardians.csv", "guardian,household,name,phone,email\n{day.guardians}\n")
+    write_file("day/bulletins.csv", "bulletin,version,issued,schools,text\n{day.bulletins}\n")
+    write_file("day/sends.csv", "send,time,bulletin,version,guardian,channel,to\n{day.sends}\n")
+    write_file("day/results.csv", "send,time,result\n{day.results}\n")
+    heard = run_command(command)
+  })
+
+  heard
+}
+
+fn printed(words: Str) -> CommandResult { CommandResult { stdout: "{heading}{words}\n" } }
+
+fn early_warning(line: Int, version: Int) -> Text {
+  "heard: warning: sends.csv, line {line}: this is dated before version {version} of close was"
+    + " issued, and no such send clears a home\n"
+}
+
+test "a send from before its version was issued clears no home, and one at that instant does"
+    with scenarios {
+  sends = """
+    s1,2025-12-10T10:01:00-06:00,close,2,G1,text,312-555-0101
+    s2,2026-01-07T16:00:00Z,close,2,G2,text,312-555-0102
+    s3,2026-01-07T09:01:00-06:00,close,1,G3,text,312-555-0103
+    s4,2026-01-07T09:59:59-06:00,close,2,G3,text,312-555-0103
+    """
+  results = """
+    s1,2025-12-10T10:01:05-06:00,delivered
+    s2,2026-01-07T10:00:05-06:00,delivered
+    s3,2026-01-07T09:01:05-06:00,delivered
+    s4,2026-01-07T10:00:05-06:00,delivered
+    """
+  calls = """
+    3 homes: 1 reached, 1 outdated, 1 missed
+
+    H1: MISSED
+      Child     Mia (Oak Middle)
+      Guardian  Ana: 312-555-0101
+      Tried     v2 to Ana: text delivered at 312-555-0101 (sent too early)
+
+    H3: OUTDATED, last received version 1 at 2026-01-07 09:01:05 (text delivered)
+      Child     Leo (Oak Middle)
+      Guardian  Ben: 312-555-0103
+      Tried     v1 to Ben: text delivered
+      Tried     v2 to Ben: text delivered at 312-555-0103 (sent too early)
+    """
+  expect run_on(Day { ..homes(3), sends, results }, "calls day")
+    == CommandResult { ..printed(calls), exit_code: 3, stderr: early_warning(2, version: 2) }
+}
+
+test "a superseded version that was sent too early still outdates its home" with scenarios {
+  sends = """
+    s1,2026-01-07T10:01:00-06:00,close,2,G1,text,312-555-0101
+    s2,2026-01-07T08:59:00-06:00,close,1,G1,text,312-555-0101
+    s3,2026-01-07T09:30:00-06:00,close,2,G2,text,312-555-0102
+    s4,2026-01-07T10:01:00-06:00,close,2,G2,text,312-555-0102
+    """
+  results = """
+    s1,2026-01-07T10:01:05-06:00,delivered
+    s2,2026-01-07T10:12:00-06:00,delivered
+    s3,2026-01-07T09:30:05-06:00,delivered
+    s4,2026-01-07T10:01:05-06:00,delivered
+    """
+  history = """
+    2 homes: 1 reached, 1 outdated, 0 missed
+
+    H1: OUTDATED, last received version 1 at 2026-01-07 10:12:00 (text delivered)
+      Child     Mia (Oak Middle)
+      Guardian  Ana: 312-555-0101
+      2026-01-07 08:59:00  v1  s2  Ana  text 312-555-0101 (sent too early)  sent
+      2026-01-07 10:01:00  v2  s1  Ana  text 312-555-0101                   sent
+      2026-01-07 10:01:05  v2  s1  Ana  text 312-555-0101                   delivered
+      2026-01-07 10:12:00  v1  s2  Ana  text 312-555-0101 (sent too early)  delivered
+
+    H2: reached with version 2 at 2026-01-07 10:01:05 (text delivered)
+      Child     Zoe (Oak Middle)
+      Guardian  Kim: 312-555-0102
+      2026-01-07 09:30:00  v2  s3  Kim  text 312-555-0102 (sent too early)  sent
+      2026-01-07 09:30:05  v2  s3  Kim  text 312-555-0102 (sent too early)  delivered
+      2026-01-07 10:01:00  v2  s4  Kim  text 312-555-0102                   sent
+      2026-01-07 10:01:05  v2  s4  Kim  text 312-555-0102                   delivered
+    """
+  expect run_on(Day { ..homes(2), sends, results }, "history day") == CommandResult {
+    ..printed(history),
+    exit_code: 3,
+    stderr: early_warning(3, version: 1) + early_warning(4, version: 2),
+  }
+}
