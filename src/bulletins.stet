@@ -2,7 +2,7 @@
 
 import csv
 import time
-import ./message { Version }
+import ./message { Message, Version }
 import ./roster { Child, Home, Roster, school_key }
 import ./sheet { Filled, Place }
 
@@ -133,6 +133,10 @@ fn Bulletin.add_schools(edit self, schools: [Text], roster: Roster, place: Place
 }
 
 pub fn Bulletin.has_version(self, version: Version) -> Bool { @issued.has(version) }
+
+pub spec fn Bulletin.was_issued_after(self, message: Message) -> Bool {
+  any version, at in @issued { version == message.version and at > message.sent_at }
+}
 
 pub spec fn Bulletin.covers(self, key: Text) -> Bool { @is_for_all or @school_keys.has(key) }
 

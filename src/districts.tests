@@ -307,3 +307,10 @@ pub fn sibling_district(seed: u64) -> District {
   drafts = day.drafts.map(draft => Issue { ..draft, schools: [one_of(edit rng, students).school] })
   District { ..day, students, drafts }
 }
+
+// A busy or a crowded day on which many messages go out before their versions are issued.
+pub fn hasty_district(seed: u64) -> District {
+  var rng = random.new(seed +% 3)
+  day = if rng.below(2) == 0 { busy_district(seed) } else { crowded_district(seed) }
+  District { ..day, drafts: day.drafts.map(draft => Issue { ..draft, at: rng.below(last_tick) }) }
+}

@@ -9,7 +9,7 @@ import ./roster { read_roster }
 const announced = """
   bulletin,version,issued,schools,text
   snow,1,2027-01-07T09:00:00Z,all,x
-  heat,1,2027-01-07T09:00:00Z,all,y
+  heat,1,2027-01-07T09:04:00Z,all,y
   """
 
 const sends_header = "send,time,bulletin,version,guardian,channel,to,note\n"
@@ -63,6 +63,8 @@ fn next_place(file: Str, rows: [Text]) -> Text {
 fn stamp(minute: Small) -> Text { "2027-01-07T09:0{minute}:00.000Z" }
 fn Topic.is_known(self) -> Bool { self is :snow | :heat }
 
+fn SendLine.is_early(self) -> Bool { @topic is :heat and @minute < 4 }
+
 fn SendLine.cells(self, id: Int) -> Text {
   "s{id},{stamp(@minute)},{@topic.name},1,{@person.name},{@channel.name},312-555-0101"
 }
@@ -73,6 +75,11 @@ fn Written.add_sends(edit self, day: Day) {
     @sends.push("{send.cells(id)},{send.ending.text}")
     if send.topic.is_known() {
       @kept.add(send.cells(id))
+      if send.is_early() and not day.sends[..id].any(earlier => earlier.is_early()) {
+        @warnings.push(
+          "{place}: this is dated before version 1 of heat was issued, and no such send clears a home"
+        )
+      }
     } else if not day.sends[..id].any(earlier => earlier.topic == send.topic) {
       @warnings.push("{place}: {send.topic.name} isn't in bulletins.csv, so its sends are left out")
     }

@@ -2,7 +2,8 @@
 // of a generated district.
 import server/scenarios { CommandResult, read_file, run_command, start_command, write_file }
 import ./districts {
-  District, Spelled, busy_district, crowded_district, office_district, sibling_district,
+  District, Spelled, busy_district, crowded_district, hasty_district, office_district,
+  sibling_district,
 }
 import ./report_model { call_lines, history_lines, warning_count, without_layout }
 
@@ -499,4 +500,9 @@ test "a generated day with the office's contacts matches the model" (seed: u64) 
 test "a generated day with siblings at several schools matches the model" (seed: u64)
     with scenarios {
   expect_model(sibling_district(seed))
+}
+
+test "a generated day with messages that were sent too early matches the model" (seed: u64)
+    with scenarios {
+  expect_model(hasty_district(seed))
 }

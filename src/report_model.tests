@@ -59,7 +59,10 @@ data Seen {
   is_to_guardian: Bool,
   is_listed: Bool,
   is_on_file: Bool,
+  is_early: Bool,
 }
+
+fn Seen.is_certain(self) -> Bool { @is_to_guardian and @is_on_file and not @is_early }
 
 fn listings_in(district: District, home: Household) -> List<Listing> {
   district.listings.filter(listing => district.household_of_person[Int(listing.person)] == home)
@@ -106,6 +109,7 @@ fn seen_by(district: District, topic: Topic, home: Household) -> List<Seen> {
         is_to_guardian,
         is_listed,
         is_on_file,
+        is_early: send.at < issue.at,
       })
     }
   }
@@ -183,7 +187,7 @@ fn heard_at(tick: Int, seen: [Seen], noted: [Noted], zone: Zone) -> List<Heard> 
   contacts = noted.filter(each => each.visit.at == tick and each.visit.reply is :told | :voicemail)
   messages.map(each => Heard {
     version: each.version,
-    is_certain: each.is_to_guardian and each.is_on_file,
+    is_certain: each.is_certain(),
     words: receipt_words(each, zone),
   })
     + contacts.map(each => Heard {
@@ -257,7 +261,10 @@ fn Seen.whom(self) -> Text {
 fn Seen.address(self) -> Text {
   to = @send.to.text()
   if not @is_to_guardian { return "{to} (shared)" }
-  if @is_on_file { return to }
+  if @is_on_file {
+    return if @is_early { "{to} (sent too early)" } else { to }
+  }
+
   if @is_listed { "{to} (shared by too many homes)" } else { "{to} (not on file)" }
 }
 
@@ -270,7 +277,7 @@ fn Seen.summary(self) -> Text {
     last_failure(@send) else "got no result"
   }
 
-  place = if @is_to_guardian and @is_on_file { "" } else { " at {@address()}" }
+  place = if @is_certain() { "" } else { " at {@address()}" }
   "{@send.channel()} {ending}{place}"
 }
 
@@ -433,6 +440,9 @@ pub fn warning_count(district: District) -> Int {
   district.sends.count(send => not district.listings.any(listing => listing.person == send.person))
     + district.sends.sum(send => send.results.count(result => result.0 < send.at))
     + district.visits.count(visit => is_left_out(district, visit))
+    + district.issues().count(issue => {
+      district.sends.any(send => district.issue_of(send) == issue and send.at < issue.at)
+    })
 }
 
 // The model leaves out blank lines and the padding of columns, which the example's output checks.

@@ -335,6 +335,26 @@ proof fn placeholder_only_adds_a_need(
   }
 }
 
+// Rule 14. Adding messages that were sent before their versions were issued takes no home off the
+// call list, however many they are, and wherever and whenever they arrive.
+pub proof fn early_messages_clear_no_home(
+  bulletin: Bulletin,
+  before: List<Message>,
+  after: List<Message>,
+  contacts: List<Contact>,
+  roster: Roster,
+  household: Text,
+) {
+  require every message in before { after.has(message) }
+  require every message in after { before.has(message) or bulletin.was_issued_after(message) }
+
+  claim entries(call_list(histories(bulletin, after, contacts, roster)), household)
+    >= entries(call_list(histories(bulletin, before, contacts, roster)), household)
+
+  who_is_called(bulletin, before, contacts, roster, household)
+  who_is_called(bulletin, after, contacts, roster, household)
+}
+
 proof fn reached_if_current_last(
   history: History,
   messages: [Message],
