@@ -16,7 +16,8 @@
    correction earlier. If it came to the home's own guardian, that's so whatever the address.
 4. Reaching one of a child's homes never takes the other off the call list.
 5. Siblings in one home make one entry, whichever schools they attend, even with `--by-school`.
-6. A home that got the current version last, at an address on file, isn't called.
+6. A home that got the current version last, at an address on file, isn't called, unless that message
+   was sent before the version was issued.
 7. A log row that can't be read or placed is never dropped in silence.
 8. No message or office voicemail to an address that five or more homes list ever takes a home off
    the call list, or puts on it any home but the addressee's. A home that staff told is another
@@ -28,6 +29,7 @@
 11. Without office.csv, the reports go by the other five files alone. Neither ever writes anything.
 12. Grouping by school never changes who needs a call.
 13. Without `--by-school`, nothing is grouped, and no command's output depends on the grouping.
+14. No message that was sent before its version was issued ever takes a home off the call list.
 
 ## Other rules
 - The program reads CSV files of its own design. A vendor's export has to be mapped onto them.
@@ -48,8 +50,11 @@
 - A message to a placeholder is shown only in the addressee's home, marked `(shared by too many
   homes)`, or `(not on file)` if that home doesn't list it. Guardian lines still show the address,
   and being a placeholder gets it no warning.
+- A send that's dated before its own version was issued is weighed for its own home like one to an
+  unlisted address, whenever it arrives. One at that very instant is on time. For other homes and for
+  fallbacks, it's like any other send. It's marked `(sent too early)` unless it has another mark.
 - A home that received nothing of its own is MISSED, whatever came to a shared, unlisted or
-  placeholder address.
+  placeholder address, or was sent too early.
 - If a current and a superseded version arrive at the same instant, the home is outdated. If a
   delivery and its bounce do, the message wasn't received.
 - A home at none of a bulletin's schools is tracked too, if one of its guardians was sent it or the
@@ -79,6 +84,8 @@
   hours after it (which still counts), a send to an unknown guardian, and the first send of an
   unknown bulletin. That bulletin's sends are left out, so a mistyped id on a late old version leaves
   its home off the list.
+- Each version of each bulletin gets one warning if it was sent too early, at its first such row in
+  sends.csv, whatever that send's guardian, address or results.
 - A phone or an email, in guardians.csv, sends.csv or office.csv, gets a warning if it isn't just one
   address: two without a `;`, an extension, `Kim <kim@example.org>`, or too many digits for a North
   American number with no `+` or 0 in front. It's still matched as it's written, so

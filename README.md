@@ -28,6 +28,10 @@ An address is *on file* for a home if a guardian there lists it, and fewer than 
 that five or more list, such as `noemail@district.org`, is a *placeholder*. A message there never
 clears a home, and is marked `(shared by too many homes)` if the addressee's home lists it.
 
+Nor is a home ever cleared by a message that was sent before its version was issued, as when the logs
+still hold an earlier bulletin with the same id. That's marked `(sent too early)`, unless it has
+another mark. A superseded one can still leave the home outdated.
+
 ## A list for each school
 `calls --by-school` prints the same entries in groups, so that the list can be cut up and handed to
 each school's office. Each group has a heading:
@@ -85,7 +89,7 @@ columns may come in any order, and other columns are ignored. A time needs its o
 | 0 | The report was printed. |
 | 1 | A row was refused. The message gives its file and line, and nothing is printed or recorded. |
 | 2 | The command line was wrong, a file couldn't be read, or the output couldn't be written. For `record`, also an unknown home, bulletin, version or result, a missing or blank value, a time that's unreadable, in the future or before that version was issued, or a failed write. Nothing is recorded, unless the message says otherwise, as it does if only the output was lost. |
-| 3 | The report was printed, with warnings. Each gives the file and line of a row that doesn't match the other files, an unclear phone or email, a phone with too few digits, a result dated before its send or more than 7 days after it, the end of a log that may be cut short, or a contact that was recorded but may not survive a power cut. |
+| 3 | The report was printed, with warnings. Each gives the file and line of a row that doesn't match the other files, an unclear phone or email, a phone with too few digits, a version's first send that's dated before it was issued, a result dated before its send or more than 7 days after it, the end of a log that may be cut short, or a contact that was recorded but may not survive a power cut. |
 | 141 | The report's reader stopped early, as `head` does. Any warnings are still printed. |
 
 ## What can go unnoticed
@@ -94,7 +98,7 @@ Each of these can keep a home off the call list, with no warning:
 - A log or office.csv that's cut just at a line break. The other three files aren't checked for a cut
   at all. `record` supplies office.csv's missing last line break, which ends the warning about it.
 - A time that's wrong by less than a week. The reports never consult the clock, so a send and its
-  results can also be wrong together by any amount.
+  results can also be dated late together by any amount.
 - A future time that's typed into office.csv. Only `record` checks for one, in the contact it adds.
 - A misspelled school in students.csv.
 
@@ -112,12 +116,13 @@ still keep a home off the list.
 - Such a home has exactly one entry, unless it surely received the current version later than it may
   have received any other. Then it has none.
   - It *surely* received what the office told it, and a message or an office voicemail that was meant
-    for it and arrived at an address on file.
-  - It *may* also have received its own at any other address, and anyone else's at an address on file.
+    for it and arrived at an address on file, unless that message was sent too early.
+  - It *may* also have received any other of its own, and anyone else's at an address on file.
 - So it's called if its guardians received nothing and the office never got through, whatever a
   child's other home received. It's also called if it may have received an old version last.
 - It's MISSED exactly when it surely received nothing. Otherwise, the version and time on its first
   line are those of the latest arrival that counts for or against it.
+- No message that was sent before its version was issued takes a home off the call list.
 - A contact can take only its own home off the call list, and only with the current version. It can
   put another home on the list only if it's a superseded version's voicemail.
 - An address is a placeholder exactly when five or more different homes list it. No message or office
@@ -139,8 +144,8 @@ still keep a home off the list.
   the home has on file. It has someone else's message only if that arrived at such an address.
 - It has every contact with its home. Of other homes' contacts, it has just the voicemails that left a
   superseded version at a phone that it has on file.
-- Each message and contact is rightly marked as the home's own, not on file, shared, or shared by too
-  many homes.
+- Each message and contact is rightly marked as the home's own, not on file, shared, shared by too
+  many homes, or sent too early.
 
 **Rows,** if their cells can be read.
 
@@ -150,8 +155,8 @@ still keep a home off the list.
   version current, with that version's own text. Each version keeps its own time.
 - A send, unless it's refused, is kept as it was written, under its own bulletin, with all of its own
   results and no others.
-- These get a warning: a result for an unknown send, a send to an unknown guardian, and the first send
-  of an unknown bulletin.
+- These get a warning: a result for an unknown send, a send to an unknown guardian, the first send of
+  an unknown bulletin, and each version's first send that's dated before it was issued.
 - A result that's kept gets a warning about its date exactly when that's before its send, or more
   than 168 hours after it.
 - A contact is refused exactly when its `by` is blank, it needs a phone and has none, or it gives a

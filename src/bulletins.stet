@@ -138,6 +138,13 @@ pub spec fn Bulletin.was_issued_after(self, message: Message) -> Bool {
   any version, at in @issued { version == message.version and at > message.sent_at }
 }
 
+// Such a message may be left from an earlier bulletin that had the same id.
+pub fn Bulletin.is_too_early(self, message: Message) -> Bool {
+  claim result == @was_issued_after(message)
+
+  @issued.get(message.version) is some(issued) and message.sent_at < issued
+}
+
 pub spec fn Bulletin.covers(self, key: Text) -> Bool { @is_for_all or @school_keys.has(key) }
 
 pub fn Bulletin.is_for(self, home: Home) -> Bool {

@@ -21,10 +21,14 @@ spec fn is_sent_to(message: Message, household: Text, roster: Roster) -> Bool {
 }
 
 // How a message bears on a home, going by the homes' own records and not by the roster's indexes.
-spec fn route_to(home: Home, message: Message, roster: Roster) -> Route? {
+spec fn route_to(home: Home, message: Message, roster: Roster, bulletin: Bulletin) -> Route? {
   is_on_file = roster.is_on_file(message.to, home)
   if home.guardians.has(message.guardian) {
-    return if is_on_file { :own } else if home.lists(message.to) { :placeholder } else { :unlisted }
+    if is_on_file {
+      return if bulletin.was_issued_after(message) { :early } else { :own }
+    }
+
+    return if home.lists(message.to) { :placeholder } else { :unlisted }
   }
 
   if is_on_file and receipt(message.reports) is not none { :shared } else { none }
@@ -46,12 +50,14 @@ pub spec fn are_attempts_at(
   attempts: [Attempt],
   messages: [Message],
   roster: Roster,
+  bulletin: Bulletin,
 ) -> Bool {
   (every attempt in attempts {
-    messages.has(attempt.message) and route_to(home, attempt.message, roster) == attempt.route
+    messages.has(attempt.message)
+      and route_to(home, attempt.message, roster, bulletin) == attempt.route
   })
     and (every message in messages {
-      if route_to(home, message, roster) is some(route) {
+      if route_to(home, message, roster, bulletin) is some(route) {
         if route is :shared {
           any attempt in attempts { stands_for(attempt.message, message) }
         } else {
@@ -113,7 +119,11 @@ fn last_arrivals(messages: [Message]) -> Set<Text> {
   ids
 }
 
-fn attempts_by_home(messages: [Message], roster: Roster) -> Map<Text, List<Attempt>> {
+fn attempts_by_home(
+  messages: [Message],
+  roster: Roster,
+  bulletin: Bulletin,
+) -> Map<Text, List<Attempt>> {
   // A message is a home's own only if it was sent to a guardian who lives there.
   claim every household, attempts in result {
     every attempt in attempts {
@@ -133,7 +143,7 @@ fn attempts_by_home(messages: [Message], roster: Roster) -> Map<Text, List<Attem
   // An own address is told from an unlisted one, and the last to arrive at a shared one gets to
   // each home.
   claim every household, home in roster.homes {
-    are_attempts_at(home, result.get(household) else [], messages, roster)
+    are_attempts_at(home, result.get(household) else [], messages, roster, bulletin)
   }
 
   last = last_arrivals(messages)
@@ -142,47 +152,54 @@ fn attempts_by_home(messages: [Message], roster: Roster) -> Map<Text, List<Attem
     invariant every household: Text {
       every attempt: Attempt {
         is_filed(by_home, household, attempt)
-          == (messages[..at].has(attempt.message) and belongs(attempt, household, roster, last))
+          == (messages[..at].has(attempt.message)
+            and belongs(attempt, household, roster, bulletin, last))
       }
     }
 
-    add_attempts(edit by_home, message, roster, last)
+    add_attempts(edit by_home, message, roster, bulletin, last)
   }
 
   prove every message in messages {
     if roster.home_of_guardian.get(message.guardian) is some(household) {
       roster.homes.get(household) is some(home)
-        and route_to(home, message, roster) is some(route)
+        and route_to(home, message, roster, bulletin) is some(route)
         and is_filed(by_home, household, Attempt { message, route })
     }
   }
 
   prove every household, home in roster.homes {
     every message in messages {
-      if route_to(home, message, roster) == :shared {
+      if route_to(home, message, roster, bulletin) == :shared {
         any later in messages {
           stands_for(later, message)
-            and route_to(home, later, roster) is some(route)
+            and route_to(home, later, roster, bulletin) is some(route)
             and is_filed(by_home, household, Attempt { message: later, route })
         }
       }
     }
   } by {
-    last_arrival_bears_on(home, messages, roster, last)
+    last_arrival_bears_on(home, messages, roster, bulletin, last)
   }
 
   by_home
 }
 
-proof fn last_arrival_bears_on(home: Home, messages: [Message], roster: Roster, last: Set<Text>) {
+proof fn last_arrival_bears_on(
+  home: Home,
+  messages: [Message],
+  roster: Roster,
+  bulletin: Bulletin,
+  last: Set<Text>,
+) {
   require has_last_arrivals(last, messages)
 
   claim every message in messages {
-    if route_to(home, message, roster) == :shared {
+    if route_to(home, message, roster, bulletin) == :shared {
       any later in messages {
         last.has(later.id)
           and stands_for(later, message)
-          and route_to(home, later, roster) is not none
+          and route_to(home, later, roster, bulletin) is not none
       }
     }
   }
@@ -192,9 +209,15 @@ spec fn is_filed<T: Equal>(by_home: Map<Text, List<T>>, household: Text, attempt
   by_home.get(household) is some(attempts) and attempts.has(attempt)
 }
 
-spec fn belongs(attempt: Attempt, household: Text, roster: Roster, last: Set<Text>) -> Bool {
+spec fn belongs(
+  attempt: Attempt,
+  household: Text,
+  roster: Roster,
+  bulletin: Bulletin,
+  last: Set<Text>,
+) -> Bool {
   roster.homes.get(household) is some(home)
-    and route_to(home, attempt.message, roster) == attempt.route
+    and route_to(home, attempt.message, roster, bulletin) == attempt.route
     and (attempt.route is not :shared or last.has(attempt.message.id))
 }
 
@@ -202,20 +225,22 @@ fn add_attempts(
   edit by_home: Map<Text, List<Attempt>>,
   message: Message,
   roster: Roster,
+  bulletin: Bulletin,
   last: Set<Text>,
 ) {
   claim every household: Text {
     every attempt: Attempt {
       is_filed(by_home, household, attempt)
         == (is_filed(old by_home, household, attempt)
-          or (attempt.message == message and belongs(attempt, household, roster, last)))
+          or (attempt.message == message and belongs(attempt, household, roster, bulletin, last)))
     }
   }
 
   addressee = roster.home_of_guardian.get(message.guardian)
   is_placeholder = roster.is_placeholder(message.to)
   if addressee is some(household) {
-    route = addressee_route(roster.is_listed_by(message.to, household), is_placeholder)
+    is_listed = roster.is_listed_by(message.to, household)
+    route = addressee_route(is_listed, is_placeholder, bulletin.is_too_early(message))
     by_home.get_or_insert(household, []).push(Attempt { message, route })
   }
 
@@ -239,10 +264,11 @@ fn add_attempts(
   }
 }
 
-table addressee_route(is_listed: Bool, is_placeholder: Bool) -> Route {
-  true  | false => :own
-  true  | true  => :placeholder
-  false | _     => :unlisted
+table addressee_route(is_listed: Bool, is_placeholder: Bool, is_early: Bool) -> Route {
+  true  | false | false => :own
+  true  | false | true  => :early
+  true  | true  | _     => :placeholder
+  false | _     | _     => :unlisted
 }
 
 // How a contact bears on a home, going by the homes' own records and not by the roster's indexes.
@@ -345,7 +371,8 @@ fn homes_for(contact: Contact, roster: Roster, current: Version) -> List<(Text, 
 
   phone = contact.phone else return [(contact.household, :own)]
   is_placeholder = roster.is_placeholder(phone)
-  route = addressee_route(roster.is_listed_by(phone, contact.household), is_placeholder)
+  is_listed = roster.is_listed_by(phone, contact.household)
+  route = addressee_route(is_listed, is_placeholder, is_early: false)  // Early ones are left out.
   var homes: List<(Text, Route)> = [(contact.household, route)]
   if contact.response is :voicemail and contact.version != current and not is_placeholder {
     others = roster.homes_at(phone).filter(household => household != contact.household)
@@ -447,7 +474,7 @@ pub fn histories(
   }
 
   claim every history in result {
-    are_attempts_at(history.home, history.attempts, messages, roster)
+    are_attempts_at(history.home, history.attempts, messages, roster, bulletin)
   }
 
   claim every history in result {
@@ -475,7 +502,7 @@ pub fn histories(
     }
   }
 
-  by_home = attempts_by_home(messages, roster)
+  by_home = attempts_by_home(messages, roster, bulletin)
   office_by_home = contacts_by_home(contacts, roster, bulletin.current.version)
   var found = List<History>()
   for household, home in roster.homes {

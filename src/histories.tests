@@ -1,3 +1,4 @@
+import time
 import ./bulletins { read_bulletins }
 import ./contact { Response }
 import ./message { Outcome, Report, Version }
@@ -26,6 +27,10 @@ const corrected = """
   snow,2,2027-01-07T10:00:00Z,Elm;Oak,Closing at 12:30
   """
 
+fn after_correction(minute: Int) -> Moment {
+  (time.parse("2027-01-07T10:00:00Z") else panic("this is a time")) + 1m * minute
+}
+
 fn text(
   minute: Int,
   version: Version,
@@ -33,7 +38,7 @@ fn text(
   to: Str,
   outcome: Outcome = :delivered,
 ) -> Message {
-  at = Moment.epoch() + 1m * minute
+  at = after_correction(minute)
   reports: List<Report> = [Report { at, outcome }]
   Message { id: "m{minute}", sent_at: at, version, guardian, channel: :text, to, reports }
 }
@@ -45,7 +50,7 @@ fn office(
   response: Response,
   phone: Text?,
 ) -> Contact {
-  at = Moment.epoch() + 1m * minute
+  at = after_correction(minute)
   Contact { at, bulletin: "snow", version, household, response, phone, staff: "Pat", note: none }
 }
 

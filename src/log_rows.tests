@@ -65,6 +65,10 @@ fn Topic.is_known(self) -> Bool { self is :snow | :heat }
 
 fn SendLine.is_early(self) -> Bool { @topic is :heat and @minute < 4 }
 
+fn early_warning(place: Str, topic: Topic) -> Text {
+  "{place}: this is dated before version 1 of {topic.name} was issued, and no such send clears a home"
+}
+
 fn SendLine.cells(self, id: Int) -> Text {
   "s{id},{stamp(@minute)},{@topic.name},1,{@person.name},{@channel.name},312-555-0101"
 }
@@ -76,9 +80,7 @@ fn Written.add_sends(edit self, day: Day) {
     if send.topic.is_known() {
       @kept.add(send.cells(id))
       if send.is_early() and not day.sends[..id].any(earlier => earlier.is_early()) {
-        @warnings.push(
-          "{place}: this is dated before version 1 of heat was issued, and no such send clears a home"
-        )
+        @warnings.push(early_warning(place, send.topic))
       }
     } else if not day.sends[..id].any(earlier => earlier.topic == send.topic) {
       @warnings.push("{place}: {send.topic.name} isn't in bulletins.csv, so its sends are left out")
@@ -274,6 +276,7 @@ test "a result is kept, and has a warning unless it's dated in the week after it
   sent_at = time.parse(sent) else panic("every year has this day")
   channel = if outcome is :delivered { "text" } else { "call" }
   sends = "{sends_header}{good_send}s1,{sent},snow,1,ana,{channel},312-555-0101,\n"
+  early: List<Text> = if year < 2027 { [early_warning("sends.csv, line 3", :snow)] } else { [] }
   for edge in [0h, 168h] {
     delay = edge + unit.length * slip
     row = "s1,{sent_at + delay},{outcome.name}"
@@ -283,6 +286,6 @@ test "a result is kept, and has a warning unless it's dated in the week after it
     how = if delay < 0h { "before" } else { "more than 7 days after" }
     warning = "results.csv, line 2: this result is dated {how} s1 was sent"
     expected: List<Text> = if 0h <= delay <= 168h { [] } else { [warning] }
-    expect log.warnings.map(each => "{each}") == expected
+    expect log.warnings.map(each => "{each}") == early + expected
   }
 }

@@ -29,6 +29,7 @@ type Send { bulletin: Text, message: Message }
 type Joiner {
   sends: Map<Text, Send> = Map(),
   unknown_bulletins: Set<Text> = Set(),
+  sent_early: Set<(Text, Int)> = Set(),  // the bulletins and versions that have had that warning
   warnings: List<Problem> = [],
 }
 
@@ -122,8 +123,8 @@ fn Joiner.add_send(
     kept.message.reports.is_empty()
   }
 
-  // A new send gets a warning for an unknown guardian, one for a doubtful address, and one if it's
-  // an unknown bulletin's first.
+  // A new send gets a warning for an unknown guardian, one for a doubtful address, one if it's an
+  // unknown bulletin's first, and one if it's its version's first from before that was issued.
   claim warns_only_at(old @warnings, @warnings, place)
   claim if succeeds and not (old @sends).has(row.send) {
     @warnings.size
@@ -131,6 +132,16 @@ fn Joiner.add_send(
         + Int(not roster.home_of_guardian.has(row.guardian))
         + Int(address_warning(row.to, place) is not none)
         + Int(not bulletins.has(row.bulletin) and not (old @unknown_bulletins).has(row.bulletin))
+        + Int(
+          bulletins.get(row.bulletin) is some(known)
+            and known.was_issued_after(@sends[row.send].message)
+            and not (old @sent_early).has((row.bulletin, row.version))
+        )
+  }
+
+  claim every warned in @sent_early {
+    (old @sent_early).has(warned)
+      or (warned == (row.bulletin, row.version) and @warnings.size > (old @warnings).size)
   }
 
   claim every id in @unknown_bulletins {
@@ -158,6 +169,11 @@ fn Joiner.add_send(
     // If a correction is missing from bulletins.csv, homes with the old version would look reached.
     if not bulletin.has_version(row.version) {
       fail place.problem("bulletins.csv has no version {row.version} of {row.bulletin}")
+    }
+
+    if bulletin.is_too_early(send.message) and @sent_early.add((row.bulletin, row.version)) {
+      flaw = "this is dated before version {row.version} of {row.bulletin} was issued"
+      @warnings.push(place.problem("{flaw}, and no such send clears a home"))
     }
   } else if @unknown_bulletins.add(row.bulletin) {
     @warnings.push(

@@ -228,6 +228,7 @@ fn address_text(attempt: Attempt) -> Text { marked(attempt.message.to, attempt.r
 fn marked(address: Str, route: Route) -> Text {
   match route {
     :own => address
+    :early => "{address} (sent too early)"
     :placeholder => "{address} (shared by too many homes)"
     :unlisted => "{address} (not on file)"
     :shared => "{address} (shared)"

@@ -16,8 +16,10 @@ spec fn entries(calls: [History], household: Text) -> Int {
   calls.count(entry => entry.household == household)
 }
 
-spec fn surely_went_to(message: Message, home: Home, roster: Roster) -> Bool {
-  home.guardians.has(message.guardian) and roster.is_on_file(message.to, home)
+spec fn can_clear(message: Message, home: Home, roster: Roster, bulletin: Bulletin) -> Bool {
+  home.guardians.has(message.guardian)
+    and roster.is_on_file(message.to, home)
+    and not bulletin.was_issued_after(message)
 }
 
 spec fn may_have_gone_to(message: Message, home: Home, roster: Roster) -> Bool {
@@ -72,10 +74,11 @@ spec fn got_current_last(
   messages: [Message],
   contacts: [Contact],
   roster: Roster,
-  current: Version,
+  bulletin: Bulletin,
 ) -> Bool {
+  current = bulletin.current.version
   (any message in messages {
-    surely_went_to(message, home, roster)
+    can_clear(message, home, roster, bulletin)
       and message.version == current
       and receipt(message.reports) is some(heard)
       and is_after_old_news(heard.at, household, home, messages, contacts, roster, current)
@@ -96,7 +99,7 @@ spec fn needs_call(
 ) -> Bool {
   roster.homes.get(household) is some(home)
     and concerns(bulletin, household, home, messages, contacts)
-    and not got_current_last(household, home, messages, contacts, roster, bulletin.current.version)
+    and not got_current_last(household, home, messages, contacts, roster, bulletin)
 }
 
 // Rules 5 and 6. A home has one entry if the bulletin concerns it and it didn't get the current
@@ -113,7 +116,7 @@ pub proof fn who_is_called(
 
   all = histories(bulletin, messages, contacts, roster)
   if all.find_where(history => history.household == household) is some(at) {
-    reached_if_current_last(all[at], messages, contacts, roster, bulletin.current.version)
+    reached_if_current_last(all[at], messages, contacts, roster, bulletin)
   }
 }
 
@@ -360,17 +363,19 @@ proof fn reached_if_current_last(
   messages: [Message],
   contacts: [Contact],
   roster: Roster,
-  current: Version,
+  bulletin: Bulletin,
 ) {
+  spec current = bulletin.current.version
+
   require roster.homes.get(history.household) is some(home) and identical(history.home, home)
-  require are_attempts_at(history.home, history.attempts, messages, roster)
+  require are_attempts_at(history.home, history.attempts, messages, roster, bulletin)
   require are_contacts_at(history.household, history.office, contacts, roster, current)
 
   spec attempts = history.attempts
   spec office = history.office
   spec household = history.household
   claim has_last_word(attempts, office, current)
-    == got_current_last(household, history.home, messages, contacts, roster, current)
+    == got_current_last(household, history.home, messages, contacts, roster, bulletin)
 
   // Whatever may have reached the home has a receipt there, or a later one that stands for it.
   home = history.home
@@ -381,7 +386,9 @@ proof fn reached_if_current_last(
           and is_receipt_of(found, attempts, office)
           and found.version == message.version
           and heard.at <= found.at
-          and if surely_went_to(message, home, roster) { found.is_sure and found.at == heard.at }
+          and if can_clear(message, home, roster, bulletin) {
+            found.is_sure and found.at == heard.at
+          }
       }
     }
   }

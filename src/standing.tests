@@ -46,7 +46,7 @@ test "a tie goes to the superseded version, in either order" {
 }
 
 test "a message that may not have reached the home counts only against it" {
-  route: Route = each(:shared, :unlisted, :placeholder)
+  route: Route = each(:shared, :unlisted, :placeholder, :early)
   expect verdict([attempt(2, :delivered, 2, route)]) == "missed"
   expect verdict([attempt(1, :delivered, 1, route)]) == "missed"
   expect verdict([attempt(1, :delivered, 1), attempt(2, :delivered, 2, route)]) == "outdated by m1"
