@@ -128,3 +128,41 @@ test "a superseded version that was sent too early still outdates its home" with
     stderr: early_warning(3, version: 1) + early_warning(4, version: 2),
   }
 }
+
+test "a full mailbox takes back an answer or a voicemail, but not a later one or a confirmation"
+    with scenarios {
+  sends = """
+    s1,2026-01-07T10:01:00-06:00,close,2,G1,call,312-555-0101
+    s2,2026-01-07T09:01:00-06:00,close,1,G2,text,312-555-0102
+    s3,2026-01-07T10:01:00-06:00,close,2,G2,call,312-555-0102
+    s4,2026-01-07T10:01:00-06:00,close,2,G3,call,312-555-0103
+    s5,2026-01-07T10:01:00-06:00,close,2,G4,call,312-555-0104
+    """
+  results = """
+    s1,2026-01-07T10:01:50-06:00,voicemail_full
+    s1,2026-01-07T10:01:20-06:00,answered
+    s2,2026-01-07T09:01:05-06:00,delivered
+    s3,2026-01-07T10:01:30-06:00,voicemail_full
+    s3,2026-01-07T10:01:30-06:00,voicemail
+    s4,2026-01-07T10:01:30-06:00,voicemail_full
+    s4,2026-01-07T10:06:00-06:00,answered
+    s5,2026-01-07T10:01:20-06:00,answered
+    s5,2026-01-07T10:01:30-06:00,confirmed
+    s5,2026-01-07T10:01:50-06:00,voicemail_full
+    """
+  calls = """
+    4 homes: 2 reached, 1 outdated, 1 missed
+
+    H1: MISSED
+      Child     Mia (Oak Middle)
+      Guardian  Ana: 312-555-0101
+      Tried     v2 to Ana: call voicemail full
+
+    H2: OUTDATED, last received version 1 at 2026-01-07 09:01:05 (text delivered)
+      Child     Zoe (Oak Middle)
+      Guardian  Kim: 312-555-0102
+      Tried     v1 to Kim: text delivered
+      Tried     v2 to Kim: call voicemail full
+    """
+  expect run_on(Day { ..homes(4), sends, results }, "calls day") == printed(calls)
+}
