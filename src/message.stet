@@ -72,6 +72,16 @@ pub fn receipt(reports: [Report]) -> Report? {
     result is none
   }
 
+  // Rule 15. Nor does a call that ended at a full mailbox, whatever came before, unless it was
+  // confirmed. Only a text or an email can be delivered.
+  spec ended_full = any full in reports {
+    full.outcome is :voicemail_full and every other in reports { other.at <= full.at }
+  }
+
+  claim if ended_full and reports.all(r => r.outcome is not :confirmed | :delivered) {
+    result is none
+  }
+
   last_bounce = reports.filter(report => report.outcome is :bounced).max_by(report => report.at)
   deliveries = reports.filter(report => {
     is_delivery(report.outcome, last_bounce is some(bounce) and bounce.at >= report.at)

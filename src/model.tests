@@ -64,6 +64,7 @@ fn Sent.received_minute(self) -> Int? {
     }
 
     if words.has("bounced") and not @is_call { arrived = none }
+    if words.has("voicemail_full") { arrived = none }
     if words.has("confirmed") and confirmed is none { confirmed = minute }
   }
 

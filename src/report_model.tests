@@ -34,6 +34,7 @@ fn arrival(send: Send, until: Int = last_tick) -> (Int, Text)? {
     }
 
     if results.has(:bounced) and send.channel() != "call" { arrived = none }
+    if results.has(:voicemail_full) { arrived = none }
     if results.has(:confirmed) and confirmed is none { confirmed = (tick, "confirmed") }
   }
 
