@@ -30,11 +30,15 @@
 12. Grouping by school never changes who needs a call.
 13. Without `--by-school`, nothing is grouped, and no command's output depends on the grouping.
 14. No message that was sent before its version was issued ever takes a home off the call list.
+15. A call that ended at a full mailbox, and wasn't confirmed, never counts as received.
 
 ## Other rules
 - The program reads CSV files of its own design. A vendor's export has to be mapped onto them.
 - A voicemail that was left counts as received, like a text that was delivered and may be unread. A
   full mailbox doesn't.
+- A call's `voicemail_full` takes back its `answered` or `voicemail` of the same instant or earlier,
+  whatever the version. It takes back no `confirmed`, no other call and no contact by the office, and
+  the office's own `voicemail_full` takes back nothing.
 - A confirmation dates a message only if the log has no delivery for it, so a late one doesn't change
   which version was delivered last.
 - A version replaces the whole bulletin, for every school that any version named. News that differs

@@ -82,7 +82,7 @@ columns may come in any order, and other columns are ignored. A time needs its o
 | Channel | Results that count as received | Results that don't |
 |-|-|-|
 | text, email | `delivered` (unless it then bounces), `confirmed` | `sent`, `bounced` |
-| call | `answered`, `voicemail`, `confirmed` | `sent`, `bounced`, `voicemail_full`, `no_answer`, `busy` |
+| call | `answered` or `voicemail` (unless the mailbox is then full), `confirmed` | `sent`, `bounced`, `voicemail_full`, `no_answer`, `busy` |
 
 | Exit code | Meaning |
 |-|-|
@@ -110,7 +110,8 @@ still keep a home off the list.
 **Who is called.** src/rules.stet states the rules of the call list.
 
 - A message counts as received exactly when its results show it, by the table above. Being sent is
-  never enough. It's dated by its latest delivery, or else by its first confirmation.
+  never enough, and nor is a call that ended at a full mailbox and wasn't confirmed. It's dated by
+  its latest delivery that wasn't taken back, or else by its first confirmation.
 - A bulletin *concerns* a home exactly when a child there attends one of its schools, a guardian
   there was sent it, or the office contacted the home about it. No other home is called.
 - Such a home has exactly one entry, unless it surely received the current version later than it may

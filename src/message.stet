@@ -28,20 +28,22 @@ pub data Message {
   reports: List<Report> = [],
 }
 
-// A mail server or a carrier can accept a message and bounce it afterward, which takes the delivery
-// back. An earlier bounce doesn't, since the provider then tried again.
-table is_delivery(outcome: Outcome, is_bounced_since: Bool) -> Bool {
-  :delivered              | false => true
-  :delivered              | true  => false
-  :answered or :voicemail | _     => true
-  :sent or :bounced or :voicemail_full or :no_answer or :busy or :confirmed | _ => false
+// A mail server or a carrier can accept a message and bounce it afterward, and a machine can pick
+// up and find its mailbox full. Either takes the delivery back, unless it came earlier, since the
+// provider then tried again.
+table is_delivery(outcome: Outcome, is_bounced_since: Bool, is_full_since: Bool) -> Bool {
+  :delivered              | false | _     => true
+  :delivered              | true  | _     => false
+  :answered or :voicemail | _     | false => true
+  :answered or :voicemail | _     | true  => false
+  :sent or :bounced or :voicemail_full or :no_answer or :busy or :confirmed | _ | _ => false
 }
 
 pub spec fn shows_delivery(report: Report, reports: [Report]) -> Bool {
-  report.outcome is :answered | :voicemail
-    or (report.outcome is :delivered and every other in reports {
-      if other.outcome is :bounced { other.at < report.at }
-    })
+  undoing: Outcome = if report.outcome is :delivered { :bounced } else { :voicemail_full }
+  report.outcome is :delivered | :answered | :voicemail and every other in reports {
+    if other.outcome == undoing { other.at < report.at }
+  }
 }
 
 pub spec fn shows_receipt(report: Report, reports: [Report]) -> Bool {
@@ -83,8 +85,14 @@ pub fn receipt(reports: [Report]) -> Report? {
   }
 
   last_bounce = reports.filter(report => report.outcome is :bounced).max_by(report => report.at)
+  last_full =
+    reports.filter(report => report.outcome is :voicemail_full).max_by(report => report.at)
   deliveries = reports.filter(report => {
-    is_delivery(report.outcome, last_bounce is some(bounce) and bounce.at >= report.at)
+    is_delivery(
+      report.outcome,
+      last_bounce is some(bounce) and bounce.at >= report.at,
+      last_full is some(full) and full.at >= report.at,
+    )
   })
 
   if deliveries.max_by(report => report.at) is some(latest) { return latest }

@@ -19,7 +19,15 @@ test "a bounce takes back a delivery, unless the delivery came later" {
   expect receipt([at(3, :delivered), at(2, :bounced)]) == at(3, :delivered)
 }
 
-test "nothing takes back an answer or a confirmation" {
+test "a full mailbox takes back an answer or a voicemail, unless that came later" {
+  outcome: Outcome = each(:answered, :voicemail)
+  expect receipt([at(1, outcome), at(2, :voicemail_full), at(3, :busy)]) is none
+  expect receipt([at(2, outcome), at(2, :voicemail_full)]) is none
+  expect receipt([at(3, outcome), at(2, :voicemail_full)]) == at(3, outcome)
+  expect receipt([at(1, outcome), at(2, :confirmed), at(3, :voicemail_full)]) == at(2, :confirmed)
+}
+
+test "nothing else takes back an answer, and nothing a confirmation" {
   expect receipt([at(1, :answered), at(2, :no_answer), at(3, :bounced)]) == at(1, :answered)
   expect receipt([at(1, :delivered), at(2, :confirmed), at(3, :bounced)]) == at(2, :confirmed)
 }
