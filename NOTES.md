@@ -66,7 +66,11 @@
 - A misspelled school in students.csv gets no warning, and nor does a home that's in guardians.csv
   alone. Either can leave a home off the list, if nobody there was sent the bulletin or contacted.
 - Phone numbers match by their digits, without the 1 that begins an 11-digit number. Emails and
-  school names match in any case. Ids have to match exactly.
+  school names match in any case. Any run of white space inside a school's name counts as one space,
+  for matching and for grouping, but the name is printed as it's spelled. Ids have to match exactly.
+- A child whose rows spell one school in two ways is shown with each, in the home's one entry.
+- Any Unicode white space around a cell is ignored, in all six files, so a cell with nothing else is
+  blank. For a quoted cell, that's inside the quotes. A zero-width space isn't white space.
 - A send is a fallback if that guardian hadn't yet received that version, and an earlier message of
   it had failed or had gone a minute without arriving. On the same channel it's called a retry.
   Only the results dated up to the send count for this, at any address, on file or not. Sends of one

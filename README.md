@@ -67,8 +67,8 @@ nobody is recording: an editor saves what it opened, without any contacts that w
 
 ## The files
 The folder holds five CSV files in UTF-8, each with a header, and may hold office.csv too. Rows and
-columns may come in any order, and other columns are ignored. A time needs its offset, as in
-`2027-01-07T09:30:00-06:00`.
+columns may come in any order, and other columns are ignored, as is any white space around a cell. A
+time needs its offset, as in `2027-01-07T09:30:00-06:00`.
 
 | File | Columns | One row for each |
 |-|-|-|
@@ -100,7 +100,8 @@ Each of these can keep a home off the call list, with no warning:
 - A time that's wrong by less than a week. The reports never consult the clock, so a send and its
   results can also be dated late together by any amount.
 - A future time that's typed into office.csv. Only `record` checks for one, in the contact it adds.
-- A misspelled school in students.csv.
+- A misspelled school in students.csv. Case and spacing don't matter, but a zero-width character
+  isn't white space, so it's a misspelling there, and passes for an id in a cell of its own.
 
 ## What's proved
 The proofs begin once the files have been split into rows and cells, and end before anything is
@@ -181,7 +182,8 @@ still keep a home off the list.
   other row is read, whatever its note holds.
 - That staff who record at once lose nothing, and that a kill, a power cut or a failing disk leaves a
   contact recorded whole or not at all.
-- That emails and school names match in any case. The proofs take Unicode's folding as it comes.
+- That white space around a cell is ignored, that emails match in any case, and that school names do
+  in any case and spacing. The proofs take Unicode's folding and white space as they come.
 - That a command works out each bulletin from that bulletin's messages and contacts, and shows just
   the bulletins and homes that were asked for.
 - The order of entries and events, that a history shows a message only once and leaves out other

@@ -148,11 +148,11 @@ pub fn Bulletin.is_too_early(self, message: Message) -> Bool {
 pub spec fn Bulletin.covers(self, key: Text) -> Bool { @is_for_all or @school_keys.has(key) }
 
 pub fn Bulletin.is_for(self, home: Home) -> Bool {
-  claim result == any child in home.children { @covers(school_key(child.school)) }
+  claim result == any child in home.children { @covers(child.school_key) }
 
   home.children.any(child => @is_for_child(child))
 }
 
 pub fn Bulletin.is_for_child(self, child: Child) -> Bool {
-  @is_for_all or @school_keys.has(school_key(child.school))
+  @is_for_all or @school_keys.has(child.school_key)
 }

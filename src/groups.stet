@@ -2,7 +2,7 @@
 
 import ./bulletins { Bulletin }
 import ./histories { History }
-import ./roster { Home, Roster, school_key }
+import ./roster { Home, Roster }
 
 // The school is a key of the roster's, or none for the homes that have no child.
 pub data Group { school: Text?, entries: List<History> }
@@ -12,12 +12,12 @@ pub data Group { school: Text?, entries: List<History> }
 pub fn calling_school(home: Home, bulletin: Bulletin) -> Text? {
   claim (result is none) == home.children.is_empty()
   claim if result is some(key) {
-    (any child in home.children { school_key(child.school) == key })
+    (any child in home.children { child.school_key == key })
       and bulletin.covers(key) == bulletin.is_for(home)
   }
 
   child = home.children.first_where(each => bulletin.is_for_child(each)) else home.children.first()
-  school_key((try child).school)
+  child?.school_key
 }
 
 // The groups are in the roster's order of schools, and each keeps the order of the list.

@@ -3,7 +3,7 @@
 import ./bulletins { Bulletin }
 import ./contact { Contact }
 import ./message { Message, Version, receipt }
-import ./roster { Home, Roster, address_key, school_key }
+import ./roster { Home, Roster, address_key }
 import ./standing {
   Attempt, OfficeAttempt, Receipt, Route, Standing, is_receipt_of, receipts, standing,
 }
@@ -442,7 +442,7 @@ pub spec fn concerns(
   messages: [Message],
   contacts: [Contact],
 ) -> Bool {
-  (any child in home.children { bulletin.covers(school_key(child.school)) })
+  (any child in home.children { bulletin.covers(child.school_key) })
     or (any message in messages { home.guardians.has(message.guardian) })
     or (any contact in contacts { contact.household == household })
 }

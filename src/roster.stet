@@ -4,7 +4,10 @@ import csv
 import unicode
 import ./sheet { Filled, Problem }
 
-pub data Child { name: Text, school: Text }
+// The school's key is kept, since every bulletin looks up every child's.
+pub type Child { pub readonly name: Text, pub readonly school: Text, pub readonly school_key: Text }
+  claim @school_key == school_key(@school)
+
 pub data Guardian { name: Text, phones: List<Text> = [], emails: List<Text> = [] }
 pub data Home { children: List<Child> = [], guardians: Map<Text, Guardian> = Map() }
 
@@ -54,7 +57,7 @@ pub type Roster {
 
   // Every child's school is among the schools.
   claim every _, home in @homes {
-    every child in home.children { @schools.has(school_key(child.school)) }
+    every child in home.children { @schools.has(child.school_key) }
   }
 
 spec fn is_indexed(index: Map<Text, Set<Text>>, key: Text, household: Text) -> Bool {
@@ -80,7 +83,7 @@ pub spec fn Roster.is_on_file(self, address: Text, home: Home) -> Bool {
 }
 
 pub spec fn Roster.knows_schools_of(self, home: Home) -> Bool {
-  every child in home.children { @schools.has(school_key(child.school)) }
+  every child in home.children { @schools.has(child.school_key) }
 }
 
 data StudentRow { household: Filled, name: Filled, school: Filled }
@@ -112,9 +115,10 @@ fn Roster.add_student(edit self, row: StudentRow) {
     }
   }
 
+  child = Child { name: row.name, school: row.school, school_key: school_key(row.school) }
   edit home = @homes.get_or_insert(row.household, Home {})
-  _ = home.children.push_unique(Child { name: row.name, school: row.school })
-  _ = @schools.get_or_insert(school_key(row.school), row.school)
+  _ = home.children.push_unique(child)
+  _ = @schools.get_or_insert(child.school_key, row.school)
 }
 
 // A guardian has just one home. Otherwise one message to them would clear two.
@@ -250,7 +254,8 @@ pub fn Roster.is_placeholder(self, address: Str) -> Bool {
 
 pub fn Roster.has_school(self, school: Str) -> Bool { @schools.has(school_key(school)) }
 
-pub fn school_key(school: Str) -> Text { unicode.name_key(school) }
+// Names match in any case, and however their words are spaced.
+pub fn school_key(school: Str) -> Text { unicode.name_key(unicode.words(school).join(" ")) }
 
 // The roster and each provider spell an address in their own way, as with (312) 555-0101 and
 // +13125550101. Returns none for what isn't an address at all, such as "n/a".

@@ -90,7 +90,7 @@ test "a further row adds to a guardian's addresses, and repeats none" {
 test "a spreadsheet's export is read as it comes" {
   exported = "\u{feff}School, Name ,Grade,HOUSEHOLD\r\nElm,\"Ortiz, Mia\",3, H1 \r\n,,,\r\n"
   expect read_roster(exported, header).homes["H1"].children
-    == [Child { name: "Ortiz, Mia", school: "Elm" }]
+    == [Child { name: "Ortiz, Mia", school: "Elm", school_key: "elm" }]
 }
 
 test "a line of spaces is skipped, and columns that are ignored may share a name" {

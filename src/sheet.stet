@@ -17,6 +17,7 @@ pub fn Place.problem(self, reason: Str) -> Problem { Problem { place: self, reas
 
 // Columns may come in any order and case. Extra ones are ignored, and so are blank rows. A
 // `csv.named_reader` would refuse those if they repeat a name, or aren't as wide as the header.
+// Any white space around a cell is dropped, where the library would drop only spaces and tabs.
 pub fn each_row<T: csv.Csv + Owned>(file: Str, text: Str, handle: fn(T, Place) fails Problem) {
   {
     var reader = csv.reader(text, ',')
@@ -32,7 +33,7 @@ pub fn each_row<T: csv.Csv + Owned>(file: Str, text: Str, handle: fn(T, Place) f
         fail place.problem("{csv.ErrorKind.wrong_cell_count.message()}")
       }
 
-      handle(decode<T>(names, columns.map(at => reader.row[at]), place), place)
+      handle(decode<T>(names, columns.map(at => copy unicode.trim(reader.row[at])), place), place)
     }
   } catch e {
     fail match e {
@@ -85,9 +86,7 @@ fn decode<T: csv.Csv + Owned>(names: [Text], cells: [Text], place: Place) -> T {
   csv.add_exact_row(edit text, cells, ',')
   var reader = csv.named_reader(text, ',')
   _ = reader.next()
-  reader.decode<T>(csv.RecordOptions { trim_cells: true }) catch bad {
-    fail place.problem(cell_reason(bad))
-  }
+  reader.decode<T>() catch bad { fail place.problem(cell_reason(bad)) }
 }
 
 fn cell_reason(bad: csv.RecordError) -> Text {

@@ -79,9 +79,17 @@ fn with_second_word(cell: Cell, gap: Str) -> Text {
   if is_school { "{cell.text}{gap}Middle" } else { cell.text }
 }
 
-// A report shows a control character as U+FFFD.
-fn without_gaps(output: Str) -> List<Char> {
-  output.char_list().filter(char => char != '\u{fffd}' and not white_space.contains("{char}"))
+// A report shows a control character as U+FFFD, and a child once for each spelling of its school.
+fn without_gaps(output: Str) -> List<List<Char>> {
+  var lines = List<List<Char>>(), children = Set<List<Char>>()
+  for line in output.lines() {
+    kept =
+      line.char_list().filter(char => char != '\u{fffd}' and not white_space.contains("{char}"))
+    if line.is_empty() { children.clear() }
+    if not line.starts_with("  Child") or children.add(kept) { lines.push(kept) }
+  }
+
+  lines
 }
 
 test "the spacing inside schools' names changes no call and no group" (seed: u64, gaps: Gaps)
