@@ -79,6 +79,9 @@ fn run(options: Options) -> (Text, List<Problem>) {
     groups.by_school never called
   }
 
+  // Rule 16. A report goes without office.csv only if nothing at all has that name.
+  claim if succeeds { read_office returned _ or io.exists returned false }
+
   (folder, household): (Path, Text?) = match options.command {
     :calls(operand, _) => (operand.path(), none)
     :history(operand, view) => (operand.path(), view.household)
@@ -162,6 +165,9 @@ fn record(
   district: Roster,
   known: Map<Text, Bulletin>,
 ) -> Office {
+  // Rule 16. A new file is begun only if nothing at all has that name.
+  claim before with_contact(had, _, _, _, _) { had is not none or last io.exists returned false }
+
   var saved = "", warnings = List<Problem>()
   io.update(path, contents => {
     had = contents.map(bytes => copy (bytes.utf8() else fail io.error(path, :not_utf8)))

@@ -180,6 +180,16 @@ test "an office.csv that's there but can't be read stops a report" with scenario
   })
 }
 
+test "whatever the disk fails to do, a report has all of the contacts or exits with 2"
+    with scenarios {
+  on(sharing_day, () => {
+    write_office(old_news)
+    whole = run_command("calls day")
+    heard = simulate(only: [:error], () => run_command("calls day"))
+    expect heard == whole or (heard.exit_code == 2 and whole.stdout.starts_with(heard.stdout))
+  })
+}
+
 const small_day = Day {
   students: "H1,Tess,Oak\nH2,Mia,Elm\nH3,Zoe,Oak",
   guardians: "G2,H2,Ben,312-555-0102,\nG3,H3,Kim,312-555-0103,",

@@ -41,3 +41,17 @@ all_stop 'the file was moved away'
 mv away.csv drive/kept.csv
 "$PROGRAM" calls day > ../output
 grep -q '^H1: OUTDATED' ../output
+
+# These are the other ways for office.csv to be there, but lead to nothing that can be read.
+ln -s gone.csv drive/hop.csv
+printf '\377' > drive/binary.csv
+for target in gone.csv "$PWD/drive/gone.csv" ../unmounted/kept.csv ../drive/hop.csv \
+    ../drive/kept.csv/below.csv office.csv ../drive ../drive/binary.csv; do
+  rm day/office.csv
+  ln -s "$target" day/office.csv
+  all_stop "a link to $target"
+done
+
+rm day/office.csv
+mkdir day/office.csv
+all_stop 'a folder'
