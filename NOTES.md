@@ -31,6 +31,7 @@
 13. Without `--by-school`, nothing is grouped, and no command's output depends on the grouping.
 14. No message that was sent before its version was issued ever takes a home off the call list.
 15. A call that ended at a full mailbox, and wasn't confirmed, never counts as received.
+16. An office.csv that can't be read is never taken for a missing one.
 
 ## Other rules
 - The program reads CSV files of its own design. A vendor's export has to be mapped onto them.

@@ -171,6 +171,8 @@ still keep a home off the list.
 - The new text that `record` makes for office.csv begins with all of the old, byte for byte. `record`
   accepts no contact that would be refused or left out, or that's in the future. Reading and saving
   the file, and turning the command line into a contact, are only tested.
+- A report goes without office.csv, and `record` begins a new one, only if the system has said that
+  nothing has that name, not even a link.
 - `calls` and `history` write no file, and don't consult the clock.
 - Nothing is grouped without `--by-school`.
 
@@ -182,6 +184,7 @@ still keep a home off the list.
   other row is read, whatever its note holds.
 - That staff who record at once lose nothing, and that a kill, a power cut or a failing disk leaves a
   contact recorded whole or not at all.
+- That an office.csv that leads to nothing readable is named in the message, and nothing is created.
 - That white space around a cell is ignored, that emails match in any case, and that school names do
   in any case and spacing. The proofs take Unicode's folding and white space as they come.
 - That a command works out each bulletin from that bulletin's messages and contacts, and shows just
@@ -201,7 +204,8 @@ each row is kept, warned of or refused at its line, and that no cut inside a lin
 
 The program only reads the folder that it's given, and only changes office.csv there, which is
 enforced as it runs. But if office.csv is a link, the file that it leads to is read and changed, even
-outside the folder.
+outside the folder. If it leads nowhere, as when a shared drive isn't mounted, all three commands
+exit with 2, print no report and create nothing.
 
 A day with 200,000 homes, 600,000 sends and 200,000 contacts takes about 5 seconds and 1.2 GB of
 memory, for any of the three commands.

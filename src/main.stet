@@ -168,10 +168,15 @@ fn record(
   // Rule 16. A new file is begun only if nothing at all has that name.
   claim before with_contact(had, _, _, _, _) { had is not none or last io.exists returned false }
 
+  // This stops at a broken link before the update can make its lock file where that leads.
+  _ = read_if_there(path)
+
   var saved = "", warnings = List<Problem>()
   io.update(path, contents => {
     had = contents.map(bytes => copy (bytes.utf8() else fail io.error(path, :not_utf8)))
-    saved = with_contact(had, typed, now, district, known)
+
+    // A link may also have broken while this run waited for its turn.
+    saved = with_contact(had else read_if_there(path), typed, now, district, known)
     copy saved.bytes
   }) catch io.Error(cause) {
     if saved.is_empty() or not is_in_place(path, saved) { fail cause }
@@ -197,8 +202,14 @@ fn is_in_place(path: Path, saved: Str) -> Bool {
   has is some(text) and text.starts_with(saved)
 }
 
+// A read can't tell a link that leads nowhere from a missing file. The name is looked up first,
+// since another run could create the file just after a read had failed.
 fn read_if_there(path: Path) -> Text? {
-  some(io.read_text(path)) catch io.Error { reason: :missing, .. } { none }
+  if not io.exists(path) { return none }
+
+  io.read_text(path) catch io.Error { reason: :missing, path: name, .. } {
+    fail NotFound { reason: "{name} is a link to a file that can't be found" }
+  }
 }
 
 fn complain(code: u8, reason: Str) -> u8 {
