@@ -217,3 +217,18 @@ test "a school is one school however it's spaced, and is printed as it's spelled
     """
   expect run_on(day, "calls day --by-school") == printed(calls)
 }
+
+test "a repeated header is refused, and doesn't become a home" with scenarios {
+  students = "H1,Mia,Oak Middle\nhousehold,name,school\nH2,Zoe,Ash High"
+  bulletins = closing.replace("Oak Middle", "all")
+  expect run_on(Day { ..homes(2), students, bulletins }, "calls day")
+    == refused("students.csv, line 3: the header is repeated")
+
+  guardians = """
+    G1,H1,Ana,312-555-0101,
+    \u{feff}Household,Guardian,Name,Phone,Email
+    H2,G2,Kim,312-555-0102,
+    """
+  expect run_on(Day { ..homes(2), guardians }, "history day")
+    == refused("guardians.csv, line 3: the header is repeated")
+}
