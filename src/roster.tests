@@ -111,3 +111,54 @@ test "a bad roster is refused, with the place" {
   expect refusal("household,name,school\nH1,\"Mia,Elm", header)
     == "students.csv, line 2: a quote isn't closed"
 }
+
+type Position = Int where 0 <= it <= 7
+
+// How one school's export writes its header.
+data Export {
+  moves: List<Position>,
+  extra_columns: List<Position>,
+  is_upper_case: Bool,
+  is_padded: Bool,
+  is_quoted: Bool,
+  has_mark: Bool,
+  is_from_windows: Bool,
+}
+
+fn Export.header(self, columns: Str) -> Text {
+  var names = columns.split(',').map(name => copy name)
+  for to in @moves { names.swap(0, to % names.size) }
+  for at in @extra_columns { names.insert(at % (names.size + 1), "grade") }
+  for edit name in names {
+    if @is_upper_case { name = name.upper_ascii() }
+    if @is_padded { name = " {name}\u{a0}" }
+    if @is_quoted { name = "\"{name}\"" }
+  }
+
+  mark = if @has_mark { "\u{feff}" } else { "" }
+  "{mark}{names.join(",")}{if @is_from_windows { "\r\n" } else { "\n" }}"
+}
+
+test "whatever serves as a file's header is refused as a later row" (
+  first: Export,
+  second: Export,
+  is_students: Bool,
+) {
+  columns = if is_students { "household,name,school" } else { header.trim() }
+  exports = [first, second].map(export => {
+    top = export.header(columns)
+    "{top}{"x,".repeat(top.count(","))}x\n"
+  })
+
+  file = if is_students { "students.csv" } else { "guardians.csv" }
+  outcomes = [exports[0], exports[1], exports.join("")].map(text => {
+    if is_students { refusal(text, header) } else { refusal(students, text) }
+  })
+
+  expect outcomes == ["accepted", "accepted", "{file}, line 3: the header is repeated"]
+}
+
+test "a row that has only some of the header's words is kept" {
+  expect refusal("{students}\n{each("household,name,Elm", "H3,Name,School")}", header) == "accepted"
+  expect refusal(students, header + "guardian,household,name,phone,") == "accepted"
+}
