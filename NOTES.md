@@ -106,6 +106,9 @@
   unless it's only white space. That goes for a header and a line of commas too. Its row still counts
   as written, or is refused if it can't be read. The other three files get no such warning.
 - A row whose cells are all blank is skipped.
+- A later row of students.csv or guardians.csv is refused as a repeated header if it would itself serve
+  as that file's header: it names each needed column once, in any order or case, with or without other
+  columns or a byte-order mark.
 - These are refused: a needed column that's there twice, two different sends with one id, a version
   that's listed twice, a send of a version that bulletins.csv lacks, a school that no student
   attends, a result that doesn't suit its channel, and a file of students or bulletins with no rows.

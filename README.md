@@ -68,7 +68,8 @@ nobody is recording: an editor saves what it opened, without any contacts that w
 ## The files
 The folder holds five CSV files in UTF-8, each with a header, and may hold office.csv too. Rows and
 columns may come in any order, and other columns are ignored, as is any white space around a cell. A
-time needs its offset, as in `2027-01-07T09:30:00-06:00`.
+time needs its offset, as in `2027-01-07T09:30:00-06:00`. If you join two exports, keep just one
+header, since a repeated one is refused.
 
 | File | Columns | One row for each |
 |-|-|-|
@@ -177,7 +178,8 @@ still keep a home off the list.
 - Nothing is grouped without `--by-school`.
 
 ## What's only tested
-- Splitting the files into rows, cells and lists, handing each row on, and reading times.
+- Splitting the files into rows, cells and lists, refusing a repeated header, handing each row on, and
+  reading times.
 - Which rows of bulletins.csv, sends.csv and results.csv are refused, and the warnings for an unclear
   phone or email, a phone with too few digits and a log that may be cut short.
 - That `record` accepts a good contact, and that its row reads back as that contact and changes how no

@@ -93,12 +93,15 @@ GuardianRow is csv.Csv
 
 pub fn read_roster(students: Str, guardians: Str) -> Roster {
   var roster = Roster {}
-  sheet.each_row<StudentRow>("students.csv", students, (row, _) => roster.add_student(row))
+  sheet.each_row<StudentRow>("students.csv", students, refuses_headers: true, (row, _) => {
+    roster.add_student(row)
+  })
+
   if roster.homes.is_empty() {
     fail sheet.Place { file: "students.csv", line: 1 }.problem("there are no students")
   }
 
-  sheet.each_row<GuardianRow>("guardians.csv", guardians, (row, place) => {
+  sheet.each_row<GuardianRow>("guardians.csv", guardians, refuses_headers: true, (row, place) => {
     roster.add_guardian(row, place)
   })
 

@@ -15,20 +15,29 @@ pub Problem is Shown {
 
 pub fn Place.problem(self, reason: Str) -> Problem { Problem { place: self, reason } }
 
+const repeated_header = "the header is repeated"
+
 // Columns may come in any order and case. Extra ones are ignored, and so are blank rows. A
 // `csv.named_reader` would refuse those if they repeat a name, or aren't as wide as the header.
 // Any white space around a cell is dropped, where the library would drop only spaces and tabs.
-pub fn each_row<T: csv.Csv + Owned>(file: Str, text: Str, handle: fn(T, Place) fails Problem) {
+// `refuses_headers` is for a file where a repeated header would pass for a row.
+pub fn each_row<T: csv.Csv + Owned>(
+  file: Str,
+  text: Str,
+  refuses_headers: Bool = false,
+  handle: fn(T, Place) fails Problem,
+) {
+  names = csv.column_names<T>()
   {
     var reader = csv.reader(text, ',')
     header: List<Text> = if next_filled_row(edit reader) { copy reader.row } else { [] }
 
     // This comes before any row, so that a failed export can't pass for a file with no rows.
-    names = csv.column_names<T>()
     columns = find_columns(names, header, Place { file, line: reader.line })
 
     while next_filled_row(edit reader) {
       place = Place { file, line: reader.line }
+      if refuses_headers and is_header(reader.row, names) { fail place.problem(repeated_header) }
       if reader.row.size != header.size {
         fail place.problem("{csv.ErrorKind.wrong_cell_count.message()}")
       }
@@ -37,6 +46,8 @@ pub fn each_row<T: csv.Csv + Owned>(file: Str, text: Str, handle: fn(T, Place) f
     }
   } catch e {
     fail match e {
+      csv.ParseError(bad) if refuses_headers and has_header_at(text, bad.line, names) =>
+        Place { file, line: bad.line }.problem(repeated_header)
       csv.ParseError(bad) => Place { file, line: bad.line }.problem("{bad.kind.message()}")
       Problem(problem) => problem
     }
@@ -77,6 +88,20 @@ fn find_columns(wanted: [Text], header: [Text], place: Place) -> List<Int> {
 
     names.find(column) else fail place.problem("there's no column called {column}")
   })
+}
+
+fn is_header(row: [Text], wanted: [Text]) -> Bool {
+  wanted.all(column => {
+    row.count(cell => unicode.trim(cell.trim_prefix("\u{feff}")).equals_no_case_ascii(column)) == 1
+  })
+}
+
+// A quote can follow a byte-order mark only at the top of a file, so this reads the line as if it
+// were there.
+fn has_header_at(text: Str, line: Int, wanted: [Text]) -> Bool {
+  rest = text.lines()[line - 1..].join("\n")
+  var reader = csv.reader(rest, ',')
+  (reader.next() catch _ { false }) and is_header(reader.row, wanted)
 }
 
 // The library decodes only a row that it has just read, so this gives it a sheet of one row.
