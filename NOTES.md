@@ -1,12 +1,7 @@
 # Notes
 
 ## Open questions
-- Which office should call a home whose children attend different schools? The ticket for
-  `--by-school` puts each entry under "the school that the home's children attend", as if there were
-  just one. Rule 5 forbids an entry under each, and two offices would phone the same family. For now
-  it goes under the school of its first child in students.csv who attends one of the bulletin's
-  schools, or of its first child if none does. So the other school's group doesn't show or count that
-  home, and that school gets no heading if it has nobody else to call.
+None.
 
 ## Rules that must always hold
 1. A message that was merely sent never counts as received.
@@ -32,6 +27,9 @@
 14. No message that was sent before its version was issued ever takes a home off the call list.
 15. A call that ended at a full mailbox, and wasn't confirmed, never counts as received.
 16. An office.csv that can't be read is never taken for a missing one.
+17. With `--by-school`, a home goes under the school of its first child in students.csv who attends
+    one of the bulletin's schools, or of its first child if none does. No other school's group shows
+    or counts it.
 
 ## Other rules
 - The program reads CSV files of its own design. A vendor's export has to be mapped onto them.

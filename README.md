@@ -137,8 +137,8 @@ still keep a home off the list.
 
 - Grouping by school never changes who is called: a home on the list has one entry in just one group,
   and no other home has any. No group is empty, no school has two, and each keeps the list's order.
-- A home with children is grouped under a school that one of them attends, and it's one of the
-  bulletin's schools if any of theirs is. Only a home with no child is grouped under no school.
+- A home is grouped under the school of its first child who attends one of the bulletin's schools, or
+  of its first child if none does. Only a home with no child is grouped under no school.
 
 **Histories.**
 
@@ -193,8 +193,8 @@ still keep a home off the list.
   the bulletins and homes that were asked for.
 - The order of entries and events, that a history shows a message only once and leaves out other
   people's earlier arrivals, and linking fallbacks.
-- The order of the groups, how their schools are spelled, and that it's the first child who decides
-  between siblings' schools.
+- The order of the groups, how their schools are spelled, and that a home's children keep the order
+  of students.csv.
 - That a repeated contact is shown once, and that another home's note isn't shown.
 - That every entry, group and warning is printed, all of their wording, and the exit codes.
 

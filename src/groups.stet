@@ -16,6 +16,16 @@ pub fn calling_school(home: Home, bulletin: Bulletin) -> Text? {
       and bulletin.covers(key) == bulletin.is_for(home)
   }
 
+  // Rule 17. The first child who attends such a school decides, or else the first child.
+  claim every at, child in home.children {
+    if bulletin.covers(child.school_key)
+        and home.children[..at].all(earlier => not bulletin.covers(earlier.school_key)) {
+      result == child.school_key
+    }
+  }
+
+  claim if not bulletin.is_for(home) { result == home.children.first()?.school_key }
+
   child = home.children.first_where(each => bulletin.is_for_child(each)) else home.children.first()
   child?.school_key
 }
