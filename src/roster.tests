@@ -162,3 +162,12 @@ test "a row that has only some of the header's words is kept" {
   expect refusal("{students}\n{each("household,name,Elm", "H3,Name,School")}", header) == "accepted"
   expect refusal(students, header + "guardian,household,name,phone,") == "accepted"
 }
+
+test "a roster that's cut or damaged anywhere isn't said to repeat its header" {
+  stray = each("\"", "\"\n", "\r", "\r\r\n\"", "\n\u{feff}\"")
+  for at in 0..=students.size {
+    for rest in ["", students[at..]] {
+      expect not refusal("{students[..at]}{stray}{rest}", header).contains("repeated")
+    }
+  }
+}
