@@ -99,7 +99,7 @@ fn is_header(row: [Text], wanted: [Text]) -> Bool {
 // A quote can follow a byte-order mark only at the top of a file, so this reads the line as if it
 // were there.
 fn has_header_at(text: Str, line: Int, wanted: [Text]) -> Bool {
-  rest = text.lines()[line - 1..].join("\n")
+  rest = text.split('\n').list()[line - 1..].join("\n")
   var reader = csv.reader(rest, ',')
   (reader.next() catch _ { false }) and is_header(reader.row, wanted)
 }
