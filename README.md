@@ -99,7 +99,7 @@ Each of these can keep a home off the call list, with no warning:
 - A log or office.csv that's cut just at a line break. The other three files aren't checked for a cut
   at all. `record` supplies office.csv's missing last line break, which ends the warning about it.
 - A time that's wrong by less than a week. The reports never consult the clock, so a send and its
-  results can also be dated late together by any amount.
+  results can also be wrong together by any amount, unless that dates the send before its version.
 - A future time that's typed into office.csv. Only `record` checks for one, in the contact it adds.
 - A misspelled school in students.csv. Case and spacing don't matter, but a zero-width character
   isn't white space, so it's a misspelling there, and passes for an id in a cell of its own.
