@@ -162,6 +162,7 @@ pub proof fn no_home_is_forgotten(
 
   claim entries(call_list(histories(bulletin, messages, contacts, roster)), household) == 1
 
+  // Such a home can't have got the current version last.
   who_is_called(bulletin, messages, contacts, roster, household)
 }
 
