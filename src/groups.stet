@@ -16,7 +16,7 @@ pub fn calling_school(home: Home, bulletin: Bulletin) -> Text? {
       and bulletin.covers(key) == bulletin.is_for(home)
   }
 
-  // Rule 17. The first child who attends such a school decides, or else the first child.
+  // Rule 5. The first child who attends such a school decides, or else the first child.
   claim every at, child in home.children {
     if bulletin.covers(child.school_key)
         and home.children[..at].all(earlier => not bulletin.covers(earlier.school_key)) {

@@ -74,12 +74,12 @@ fn run(options: Options) -> (Text, List<Problem>) {
 
   claim never uses files except [files.read, record]
 
-  // Rule 13. Nothing is grouped without --by-school.
+  // Nothing is grouped without --by-school.
   claim if not (options.command is :calls(_, view) and view.is_by_school) {
     groups.by_school never called
   }
 
-  // Rule 16. A report goes without office.csv only if nothing at all has that name.
+  // Rule 12. A report goes without office.csv only if nothing at all has that name.
   claim if succeeds { read_office returned _ or io.exists returned false }
 
   (folder, household): (Path, Text?) = match options.command {
@@ -165,7 +165,7 @@ fn record(
   district: Roster,
   known: Map<Text, Bulletin>,
 ) -> Office {
-  // Rule 16. A new file is begun only if nothing at all has that name.
+  // Rule 12. A new file is begun only if nothing at all has that name.
   claim before with_contact(had, _, _, _, _) { had is not none or last io.exists returned false }
 
   // This stops at a broken link before the update can make its lock file where that leads.

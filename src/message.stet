@@ -69,12 +69,12 @@ pub fn receipt(reports: [Report]) -> Report? {
     }
   }
 
-  // Sending, bouncing and ringing never add up to a receipt.
+  // Rule 1. Sending, bouncing and ringing never add up to a receipt.
   claim if reports.all(r => r.outcome is :sent | :bounced | :voicemail_full | :no_answer | :busy) {
     result is none
   }
 
-  // Rule 15. Nor does a call that ended at a full mailbox, whatever came before, unless it was
+  // Nor does a call that ended at a full mailbox, whatever came before, unless it was
   // confirmed. Only a text or an email can be delivered.
   spec ended_full = any full in reports {
     full.outcome is :voicemail_full and every other in reports { other.at <= full.at }

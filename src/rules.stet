@@ -120,7 +120,7 @@ pub proof fn who_is_called(
   }
 }
 
-// Rules 5 and 12. All the schools' groups together have one entry for a home that needs a call,
+// Rule 5. All the schools' groups together have one entry for a home that needs a call,
 // even if its children attend several, and none for any other.
 pub proof fn grouping_changes_no_call(
   bulletin: Bulletin,
@@ -339,7 +339,7 @@ proof fn placeholder_only_adds_a_need(
   }
 }
 
-// Rule 14. Adding messages that were sent before their versions were issued takes no home off the
+// Rule 6. Adding messages that were sent before their versions were issued takes no home off the
 // call list, however many they are, and wherever and whenever they arrive.
 pub proof fn early_messages_clear_no_home(
   bulletin: Bulletin,
