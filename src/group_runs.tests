@@ -1,45 +1,7 @@
 // These tests run the real main on a simulated machine, with the call list grouped by school.
 
-import server/scenarios { CommandResult, read_file, run_command, write_file }
-import ./main
-
-const closing = """
-  close,1,2026-01-07T09:00:00-06:00,all,Closing at 1:30.
-  close,2,2026-01-07T10:00:00-06:00,all,Closing at 12:30.
-  """
-
-const heading = """
-  close: version 2, issued 2026-01-07 10:00:00 (times are UTC-06:00)
-  > Closing at 12:30.
-
-  """
-
-// The rows of each file, without its header.
-data Day {
-  students: Text,
-  guardians: Text = "",
-  bulletins: Text = closing,
-  sends: Text = "",
-  results: Text = "",
-  office: Text? = none,
-}
-
-fn on(day: Day, scene: fn()) {
-  scenarios.run(main.main, autostart: false, () => {
-    write_file("day/students.csv", "household,name,school\n{day.students}\n")
-    write_file("day/guardians.csv", "guardian,household,name,phone,email\n{day.guardians}\n")
-    write_file("day/bulletins.csv", "bulletin,version,issued,schools,text\n{day.bulletins}\n")
-    write_file("day/sends.csv", "send,time,bulletin,version,guardian,channel,to\n{day.sends}\n")
-    write_file("day/results.csv", "send,time,result\n{day.results}\n")
-    if day.office is some(rows) {
-      write_file("day/office.csv", "time,bulletin,version,household,result,phone,by,note\n{rows}\n")
-    }
-
-    scene()
-  })
-}
-
-fn printed(words: Str) -> CommandResult { CommandResult { stdout: "{heading}{words}\n" } }
+import server/scenarios { CommandResult, read_file, run_command }
+import ./runs/days { Day, closing, on, printed }
 
 const three_schools = Day {
   students: """
@@ -144,10 +106,7 @@ test "a school has the place and spelling of its first row, though that home was
   day = Day {
     students: "H1,Ivy,elm\nH2,Zoe,Oak\nH3,Mia,Elm",
     guardians: "G2,H2,Kim,312-555-0102,",
-    bulletins: """
-      close,1,2026-01-07T09:00:00-06:00,Elm; Oak,Closing at 1:30.
-      close,2,2026-01-07T10:00:00-06:00,Elm; Oak,Closing at 12:30.
-      """,
+    bulletins: closing("Elm; Oak"),
     office: """
       2026-01-07T10:10:00-06:00,close,2,H1,told,,Pat,
       2026-01-07T10:20:00-06:00,close,2,H2,no_answer,312-555-0102,Pat,try after 11
@@ -181,10 +140,7 @@ test "a school that the bulletin doesn't name has a group, and so does having no
   day = Day {
     students: "H1,Ivy,Ash\nH2,Mia,Elm\nH3,Sam,Ash",
     guardians: "G9,H9,Lou,312-555-0109,\nG1,H1,Joy,312-555-0101,",
-    bulletins: """
-      close,1,2026-01-07T09:00:00-06:00,Elm,Closing at 1:30.
-      close,2,2026-01-07T10:00:00-06:00,Elm,Closing at 12:30.
-      """,
+    bulletins: closing("Elm"),
     sends: """
       s1,2026-01-07T09:01:00-06:00,close,1,G1,text,312-555-0101
       s2,2026-01-07T10:01:00-06:00,close,2,G9,text,312-555-0109
@@ -272,7 +228,7 @@ test "each bulletin is grouped on its own" with scenarios {
 }
 
 test "siblings at two schools make one entry, under the school that's closing" with scenarios {
-  day = Day { students: "H1,Leo,Oak\nH1,Mia,Elm", bulletins: closing.replace("all", "Elm") }
+  day = Day { students: "H1,Leo,Oak\nH1,Mia,Elm", bulletins: closing("Elm") }
   calls = """
     1 home: 0 reached, 0 outdated, 1 missed
 

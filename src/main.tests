@@ -6,39 +6,16 @@ import ./districts {
   sibling_district,
 }
 import ./report_model { call_lines, history_lines, warning_count, without_layout }
-
-fn with_example(scene: fn()) {
-  scenarios.run(main, autostart: false, () => {
-    for (name, bytes) in example_files { write_file("day/{name}", bytes) }
-    scene()
-  })
+import ./runs/days {
+  Day, append, closing, example_calls, example_calls_without, printed, rewrite, run_on,
+  with_example, with_files,
 }
 
-const example_files = embed "../example/"
-const expected_calls: Str = embed "../test/expected/calls.txt"
-const expected_history: Str = embed "../test/expected/history.txt"
-
-fn append(name: Str, rows: Str) {
-  had = read_file("day/{name}") else panic("the example has this file")
-  write_file("day/{name}", "{had}{rows}\n")
-}
-
-fn rewrite(name: Str, part: Str, replacement: Str) {
-  had = read_file("day/{name}") else panic("the example has this file")
-  expect had.count(part) == 1
-  write_file("day/{name}", had.replace(part, replacement))
-}
-
-// The example's call list, once one more of its homes counts as reached.
-fn calls_without(household: Str, counts: Str) -> Text {
-  entries = expected_calls.trim_suffix("\n").split_text("\n\n")
-  kept = entries.filter(entry => not entry.starts_with(household)).join("\n\n")
-  "{kept.replace("2 reached, 1 outdated, 2 missed", counts)}\n"
-}
+const example_history: Str = embed "../test/expected/history.txt"
 
 test "the example's call list" with scenarios {
   with_example(() => {
-    expect run_command("calls day") == CommandResult { stdout: expected_calls }
+    expect run_command("calls day") == CommandResult { stdout: example_calls }
   })
 }
 
@@ -66,7 +43,7 @@ test "each bulletin has its own list" with scenarios {
 
       """
     expect run_command("calls day --bulletin game") == CommandResult { stdout: game }
-    expect run_command("calls day") == CommandResult { stdout: "{expected_calls}\n\n{game}" }
+    expect run_command("calls day") == CommandResult { stdout: "{example_calls}\n\n{game}" }
     expect run_command("calls day --bulletin gam")
       == CommandResult { exit_code: 2, stderr: "heard: there's no bulletin called gam\n" }
   })
@@ -77,7 +54,7 @@ test "a row that can't be placed gets a warning, and the list is still printed" 
     append("results.csv", "s99,2027-01-07T16:20:00Z,delivered")
     expect run_command("calls day") == CommandResult {
       exit_code: 3,
-      stdout: expected_calls,
+      stdout: example_calls,
       stderr: "heard: warning: results.csv, line 14: s99 isn't in sends.csv, so this result is left out\n",
     }
   })
@@ -108,7 +85,7 @@ test "a number without its area code gets a warning, and matches nothing" with s
     rewrite("guardians.csv", "312-555-0104", "555-0104")
     expect run_command("calls day") == CommandResult {
       exit_code: 3,
-      stdout: expected_calls
+      stdout: example_calls
         .replace("2 reached, 1 outdated, 2 missed", "1 reached, 1 outdated, 3 missed")
         .replace("H5:", "{entry}\n\nH5:"),
       stderr: "heard: warning: guardians.csv, line 6: 555-0104 has too few digits, so messages may"
@@ -122,7 +99,7 @@ test "a log that's cut short gets a warning, and its last row counts as written"
     rewrite("results.csv", "voicemail_full\n", "voicemail")
     expect run_command("calls day") == CommandResult {
       exit_code: 3,
-      stdout: calls_without("H2", "3 reached, 1 outdated, 1 missed"),
+      stdout: example_calls_without("H2", "3 reached, 1 outdated, 1 missed"),
       stderr: "heard: warning: results.csv, line 13: this line has no line break, so the file may"
         + " be cut short\n",
     }
@@ -134,7 +111,7 @@ test "the files that aren't logs need no last line break" with scenarios {
     rewrite("students.csv", "Ash High\n", "Ash High")
     rewrite("guardians.csv", "312-555-0106,\n", "312-555-0106,")
     rewrite("bulletins.csv", "\"\n", "\"")
-    expect run_command("calls day") == CommandResult { stdout: expected_calls }
+    expect run_command("calls day") == CommandResult { stdout: example_calls }
   })
 }
 
@@ -144,7 +121,7 @@ test "a result dated over a week after its send gets a warning, and still counts
     rewrite("results.csv", "s7,2027-01-07T16:01:05Z", "s7,{late}")
     expect run_command("calls day") == CommandResult {
       exit_code: 3,
-      stdout: calls_without("H3", "3 reached, 0 outdated, 2 missed"),
+      stdout: example_calls_without("H3", "3 reached, 0 outdated, 2 missed"),
       stderr: "heard: warning: results.csv, line 6: this result is dated more than 7 days after s7"
         + " was sent\n",
     }
@@ -156,7 +133,7 @@ test "a result just a week late, and a short number from abroad, get no warning"
     rewrite("results.csv", "s7,2027-01-07T16:01:05Z", "s7,2027-01-14T16:01:00Z")
     rewrite("guardians.csv", "312-555-0106,\n", "+298 123456; n/a,")
     expect run_command("calls day")
-      == CommandResult { stdout: calls_without("H3", "3 reached, 0 outdated, 2 missed") }
+      == CommandResult { stdout: example_calls_without("H3", "3 reached, 0 outdated, 2 missed") }
   })
 }
 
@@ -209,7 +186,7 @@ test "text from a file can't drive the terminal or forge a line" with scenarios 
 
 test "the example's histories" with scenarios {
   with_example(() => {
-    expect run_command("history day") == CommandResult { stdout: expected_history }
+    expect run_command("history day") == CommandResult { stdout: example_history }
   })
 }
 
@@ -352,39 +329,20 @@ fn noemail_guardians(pats_home: Str) -> Text {
     """
 }
 
-// Runs a command on a closing at Elm, and returns what it prints after the bulletin's text.
-fn closing(command: Str, students: Str, guardians: Str, sends: Str, results: Str) -> Text {
-  bulletins = """
-    close,1,2027-01-07T09:00:00-06:00,Elm,Closing at 1:30.
-    close,2,2027-01-07T10:00:00-06:00,Elm,Closing at 12:30.
-    """
-  heading =
-    "close: version 2, issued 2027-01-07 10:00:00 (times are UTC-06:00)\n" + "> Closing at 12:30.\n"
-
-  var output = ""
-  scenarios.run(main, autostart: false, () => {
-    write_file("day/students.csv", "household,name,school\n{students}\n")
-    write_file("day/guardians.csv", "guardian,household,name,phone,email\n{guardians}\n")
-    write_file("day/bulletins.csv", "bulletin,version,issued,schools,text\n{bulletins}\n")
-    write_file("day/sends.csv", "send,time,bulletin,version,guardian,channel,to\n{sends}\n")
-    write_file("day/results.csv", "send,time,result\n{results}\n")
-    heard = run_command("{command} day")
-    expect heard.exit_code == 0 and heard.stderr == "" and heard.stdout.starts_with(heading)
-    output = heard.stdout.trim_prefix(heading).trim_suffix("\n")
-  })
-
-  output
-}
-
 const four_students = "H1,Mia,Elm\nH2,Leo,Elm\nH3,Zoe,Oak\nH4,Amir,Oak"
 const five_students = "{four_students}\nH5,Tess,Oak"
-const correction_to_noemail = "s1,2027-01-07T10:01:00-06:00,close,2,G1,email,noemail@district.org"
+
+fn elm_closes(students: Str, guardians: Str, sends: Str, results: Str) -> Day {
+  Day { students, guardians, bulletins: closing("Elm"), sends, results }
+}
+
+const correction_to_noemail = "s1,2026-01-07T10:01:00-06:00,close,2,G1,email,noemail@district.org"
 
 test "a placeholder in five homes clears none, and isn't shown in the others" with scenarios {
   outcome = each("delivered", "confirmed")
-  results = "s1,2027-01-07T10:01:05-06:00,{outcome}"
-  output = closing("calls", five_students, noemail_guardians("H5"), correction_to_noemail, results)
-  expect output == """
+  results = "s1,2026-01-07T10:01:05-06:00,{outcome}"
+  day = elm_closes(five_students, noemail_guardians("H5"), correction_to_noemail, results)
+  expect run_on(day, "calls day") == printed("""
     2 homes: 0 reached, 0 outdated, 2 missed
 
     H1: MISSED
@@ -396,42 +354,43 @@ test "a placeholder in five homes clears none, and isn't shown in the others" wi
       Child     Leo (Elm)
       Guardian  Ben: 312-555-0102, noemail@district.org
       Tried     nothing was sent
-    """
+    """)
 }
 
 test "five guardians in four homes don't make a placeholder" with scenarios {
-  results = "s1,2027-01-07T10:01:05-06:00,delivered"
-  output = closing("calls", four_students, noemail_guardians("H4"), correction_to_noemail, results)
-  expect output == """
+  results = "s1,2026-01-07T10:01:05-06:00,delivered"
+  day = elm_closes(four_students, noemail_guardians("H4"), correction_to_noemail, results)
+  expect run_on(day, "calls day") == printed("""
     2 homes: 1 reached, 0 outdated, 1 missed
 
     H2: MISSED
       Child     Leo (Elm)
       Guardian  Ben: 312-555-0102, noemail@district.org
       Tried     v2 to someone else: email delivered at noemail@district.org (shared)
-    """
+    """)
 }
 
 test "a late old version at a placeholder outdates only its addressee's home" with scenarios {
   sends = """
-    s1,2027-01-07T09:01:00-06:00,close,1,G1,email,noemail@district.org
-    s2,2027-01-07T10:01:00-06:00,close,2,G1,text,+13125550101
-    s3,2027-01-07T10:01:00-06:00,close,2,G2,text,+13125550102
+    s1,2026-01-07T09:01:00-06:00,close,1,G1,email,noemail@district.org
+    s2,2026-01-07T10:01:00-06:00,close,2,G1,text,+13125550101
+    s3,2026-01-07T10:01:00-06:00,close,2,G2,text,+13125550102
     """
   results = """
-    s1,2027-01-07T10:12:00-06:00,delivered
-    s2,2027-01-07T10:01:05-06:00,delivered
-    s3,2027-01-07T10:01:06-06:00,delivered
+    s1,2026-01-07T10:12:00-06:00,delivered
+    s2,2026-01-07T10:01:05-06:00,delivered
+    s3,2026-01-07T10:01:06-06:00,delivered
     """
-  expect closing("calls", five_students, noemail_guardians("H5"), sends, results) == """
+  day = elm_closes(five_students, noemail_guardians("H5"), sends, results)
+  expect run_on(day, "calls day") == printed("""
     2 homes: 1 reached, 1 outdated, 0 missed
 
-    H1: OUTDATED, last received version 1 at 2027-01-07 10:12:00 (email delivered)
+    H1: OUTDATED, last received version 1 at 2026-01-07 10:12:00 (email delivered)
       Child     Mia (Elm)
       Guardian  Ana: 312-555-0101, noemail@district.org
       Tried     v1 to Ana: email delivered at noemail@district.org (shared by too many homes)
       Tried     v2 to Ana: text delivered
-    """
+    """)
 }
 
 test "a history marks a placeholder phone, however each home spells it" with scenarios {
@@ -443,17 +402,18 @@ test "a history marks a placeholder phone, however each home spells it" with sce
     G4,H4,Rana,312-555-0104; 312.555.0100,
     G5,H5,Pat,1 312 555 0100,
     """
-  sends = "s1,2027-01-07T10:01:00-06:00,close,2,G1,call,+13125550100"
-  results = "s1,2027-01-07T10:01:30-06:00,answered"
-  expect closing("history", students, guardians, sends, results) == """
+  sends = "s1,2026-01-07T10:01:00-06:00,close,2,G1,call,+13125550100"
+  results = "s1,2026-01-07T10:01:30-06:00,answered"
+  day = elm_closes(students, guardians, sends, results)
+  expect run_on(day, "history day") == printed("""
     1 home: 0 reached, 0 outdated, 1 missed
 
     H1: MISSED
       Child     Mia (Elm)
       Guardian  Ana: 312-555-0100
-      2027-01-07 10:01:00  v2  s1  Ana  call +13125550100 (shared by too many homes)  sent
-      2027-01-07 10:01:30  v2  s1  Ana  call +13125550100 (shared by too many homes)  answered
-    """
+      2026-01-07 10:01:00  v2  s1  Ana  call +13125550100 (shared by too many homes)  sent
+      2026-01-07 10:01:30  v2  s1  Ana  call +13125550100 (shared by too many homes)  answered
+    """)
 }
 
 // Each entry of a call list, and each bulletin's opening lines, exactly as they're printed.
@@ -463,8 +423,7 @@ fn paragraphs(output: Str) -> List<Text> {
 }
 
 fn expect_model(district: District) {
-  scenarios.run(main, autostart: false, () => {
-    for (name, text) in district.files() { write_file("day/{name}", text) }
+  with_files(district.files(), () => {
     calls = run_command("calls day")
     expect without_layout(calls.stdout) == call_lines(district)
     expect calls.stderr.count("\n") == warning_count(district)

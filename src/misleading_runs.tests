@@ -1,57 +1,8 @@
 // These tests run the real main on a simulated machine, on days whose files would give a wrong call
 // list if they were taken at face value.
 
-import server/scenarios { CommandResult, run_command, write_file }
-import ./main
-
-const closing = """
-  close,1,2026-01-07T09:00:00-06:00,Oak Middle,Closing at 1:30.
-  close,2,2026-01-07T10:00:00-06:00,Oak Middle,Closing at 12:30.
-  """
-
-const heading = """
-  close: version 2, issued 2026-01-07 10:00:00 (times are UTC-06:00)
-  > Closing at 12:30.
-
-  """
-
-// The rows of each file, without its header.
-data Day {
-  students: Text,
-  guardians: Text,
-  bulletins: Text = closing,
-  sends: Text = "",
-  results: Text = "",
-}
-
-// A day on which nothing was sent to this many homes, each with one child and one guardian.
-fn homes(count: Int) -> Day {
-  names = [("Mia", "Ana"), ("Zoe", "Kim"), ("Leo", "Ben"), ("Ivy", "Joy")]
-  var students = List<Text>(), guardians = List<Text>()
-  for at, (child, guardian) in names[..count] {
-    n = at + 1
-    students.push("H{n},{child},Oak Middle")
-    guardians.push("G{n},H{n},{guardian},312-555-010{n},")
-  }
-
-  Day { students: students.join("\n"), guardians: guardians.join("\n") }
-}
-
-fn run_on(day: Day, command: Str) -> CommandResult {
-  var heard = CommandResult {}
-  scenarios.run(main.main, autostart: false, () => {
-    write_file("day/students.csv", "household,name,school\n{day.students}\n")
-    write_file("day/guardians.csv", "guardian,household,name,phone,email\n{day.guardians}\n")
-    write_file("day/bulletins.csv", "bulletin,version,issued,schools,text\n{day.bulletins}\n")
-    write_file("day/sends.csv", "send,time,bulletin,version,guardian,channel,to\n{day.sends}\n")
-    write_file("day/results.csv", "send,time,result\n{day.results}\n")
-    heard = run_command(command)
-  })
-
-  heard
-}
-
-fn printed(words: Str) -> CommandResult { CommandResult { stdout: "{heading}{words}\n" } }
+import server/scenarios { CommandResult }
+import ./runs/days { Day, closing, printed, quiet_day, refused, run_on }
 
 fn early_warning(line: Int, version: Int) -> Text {
   "heard: warning: sends.csv, line {line}: this is dated before version {version} of close was"
@@ -86,7 +37,7 @@ test "a send from before its version was issued clears no home, and one at that 
       Tried     v1 to Ben: text delivered
       Tried     v2 to Ben: text delivered at 312-555-0103 (sent too early)
     """
-  expect run_on(Day { ..homes(3), sends, results }, "calls day")
+  expect run_on(Day { ..quiet_day(homes: 3), sends, results }, "calls day")
     == CommandResult { ..printed(calls), exit_code: 3, stderr: early_warning(2, version: 2) }
 }
 
@@ -122,7 +73,7 @@ test "a superseded version that was sent too early still outdates its home" with
       2026-01-07 10:01:00  v2  s4  Kim  text 312-555-0102                   sent
       2026-01-07 10:01:05  v2  s4  Kim  text 312-555-0102                   delivered
     """
-  expect run_on(Day { ..homes(2), sends, results }, "history day") == CommandResult {
+  expect run_on(Day { ..quiet_day(homes: 2), sends, results }, "history day") == CommandResult {
     ..printed(history),
     exit_code: 3,
     stderr: early_warning(3, version: 1) + early_warning(4, version: 2),
@@ -164,33 +115,29 @@ test "a full mailbox takes back an answer or a voicemail, but not a later one or
       Tried     v1 to Kim: text delivered
       Tried     v2 to Kim: call voicemail full
     """
-  expect run_on(Day { ..homes(4), sends, results }, "calls day") == printed(calls)
-}
-
-fn refused(reason: Str) -> CommandResult {
-  CommandResult { exit_code: 1, stderr: "heard: {reason}\n" }
+  expect run_on(Day { ..quiet_day(homes: 4), sends, results }, "calls day") == printed(calls)
 }
 
 test "a cell with only spaces that nobody can see is blank" with scenarios {
   students = "H1,Mia,Oak Middle\n\u{a0},Zoe,Oak Middle\n\u{a0},Leo,Oak Middle"
-  expect run_on(Day { ..homes(1), students }, "calls day")
+  expect run_on(Day { ..quiet_day(homes: 1), students }, "calls day")
     == refused("students.csv, line 3: household: can't be blank")
 
-  bulletins = closing.replace("Closing at 12:30.", "\u{3000} \u{a0}")
-  expect run_on(Day { ..homes(1), bulletins }, "calls day")
+  bulletins = closing("Oak Middle").replace("Closing at 12:30.", "\u{3000} \u{a0}")
+  expect run_on(Day { ..quiet_day(homes: 1), bulletins }, "calls day")
     == refused("bulletins.csv, line 3: text: can't be blank")
 }
 
 test "a school is one school however it's spaced, and is printed as it's spelled" with scenarios {
   day = Day {
-    ..homes(4),
+    ..quiet_day(homes: 4),
     students: """
       H1,Mia,Oak Middle
       H2,Zoe,Oak  Middle
       H3,Leo,Oak\u{a0}Middle
       H4\u{a0},Ivy,Oak Middle
       """,
-    bulletins: closing.replace("Oak Middle", "oak \u{a0}middle"),
+    bulletins: closing("oak \u{a0}middle"),
     sends: "s1,2026-01-07T10:01:00-06:00,close,2,G4,text,312-555-0104",
     results: "s1,2026-01-07T10:01:05-06:00,delivered",
   }
@@ -220,8 +167,8 @@ test "a school is one school however it's spaced, and is printed as it's spelled
 
 test "a repeated header is refused, and doesn't become a home" with scenarios {
   students = "H1,Mia,Oak Middle\nhousehold,name,school\nH2,Zoe,Ash High"
-  bulletins = closing.replace("Oak Middle", "all")
-  expect run_on(Day { ..homes(2), students, bulletins }, "calls day")
+  bulletins = closing("all")
+  expect run_on(Day { ..quiet_day(homes: 2), students, bulletins }, "calls day")
     == refused("students.csv, line 3: the header is repeated")
 
   guardians = """
@@ -229,6 +176,6 @@ test "a repeated header is refused, and doesn't become a home" with scenarios {
     \u{feff}Household,Guardian,Name,Phone,Email
     H2,G2,Kim,312-555-0102,
     """
-  expect run_on(Day { ..homes(2), guardians }, "history day")
+  expect run_on(Day { ..quiet_day(homes: 2), guardians }, "history day")
     == refused("guardians.csv, line 3: the header is repeated")
 }

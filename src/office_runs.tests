@@ -5,38 +5,7 @@ import time
 import server/scenarios {
   check_concurrent, main_host, CommandResult, read_file, run_command, start_command, write_file,
 }
-import ./main
-
-const closing = """
-  bulletin,version,issued,schools,text
-  close,1,2026-01-07T09:00:00-06:00,Elm; Oak,Closing at 1:30.
-  close,2,2026-01-07T10:00:00-06:00,Elm; Oak,Closing at 12:30.
-  """
-
-const heading = """
-  close: version 2, issued 2026-01-07 10:00:00 (times are UTC-06:00)
-  > Closing at 12:30.
-
-  """
-
-const columns = "time,bulletin,version,household,result,phone,by,note\n"
-
-// The rows of each file, without its header.
-data Day { students: Text, guardians: Text, sends: Text = "", results: Text = "" }
-
-fn on(day: Day, scene: fn()) {
-  scenarios.run(main.main, autostart: false, () => {
-    write_file("day/students.csv", "household,name,school\n{day.students}\n")
-    write_file("day/guardians.csv", "guardian,household,name,phone,email\n{day.guardians}\n")
-    write_file("day/bulletins.csv", closing)
-    write_file("day/sends.csv", "send,time,bulletin,version,guardian,channel,to\n{day.sends}\n")
-    write_file("day/results.csv", "send,time,result\n{day.results}\n")
-    scene()
-  })
-}
-
-fn write_office(rows: Str) { write_file("day/office.csv", "{columns}{rows}\n") }
-fn printed(words: Str) -> CommandResult { CommandResult { stdout: "{heading}{words}\n" } }
+import ./runs/days { Day, closing, office_header, on, printed, write_office }
 
 const crowded_day = Day {
   students: "H1,Mia,Elm\nH2,Leo,Elm\nH3,Zoe,Oak\nH4,Amir,Oak\nH5,Tess,Oak\nH6,Ivy,Ash",
@@ -48,6 +17,7 @@ const crowded_day = Day {
     G5,H5,Eva,312-555-0100,
     G6,H6,Joy,312-555-0106,
     """,
+  bulletins: closing("Elm; Oak"),
 }
 
 test "told counts at any phone, and a voicemail only at one on file" with scenarios {
@@ -97,6 +67,7 @@ const sharing_day = Day {
     G4,H4,Rana,312-555-0104,
     G5,H5,Eva,312-555-0104,eva@example.org
     """,
+  bulletins: closing("Elm; Oak"),
   sends: """
     s1,2026-01-07T09:01:00-06:00,close,1,G1,email,ana@example.org
     s2,2026-01-07T10:01:00-06:00,close,2,G3,email,kim@example.org
@@ -193,6 +164,7 @@ test "whatever the disk fails to do, a report has all of the contacts or exits w
 const small_day = Day {
   students: "H1,Tess,Oak\nH2,Mia,Elm\nH3,Zoe,Oak",
   guardians: "G2,H2,Ben,312-555-0102,\nG3,H3,Kim,312-555-0103,",
+  bulletins: closing("Elm; Oak"),
   sends: """
     s1,2026-01-07T09:01:00-06:00,close,1,G3,text,312-555-0103
     s2,2026-01-07T10:01:00-06:00,close,2,G2,text,312-555-0102
@@ -259,7 +231,7 @@ test "the office works through its list" with scenarios {
       }
 
     expect run_command("calls day") == printed(calls)
-    expect read_file("day/office.csv") == "{columns}{h1_told}\n{h2_tried}\n"
+    expect read_file("day/office.csv") == "{office_header}{h1_told}\n{h2_tried}\n"
   })
 }
 
@@ -344,7 +316,7 @@ test "a contact that's wrong in any way exits with 2, and isn't recorded" with s
     ("2026", "2999", "the time is in the future"),
   )
 
-  had: Text? = each(none, "{columns}{h1_told}")
+  had: Text? = each(none, "{office_header}{h1_told}")
   on(small_day, () => {
     if had is some(text) { write_file("day/office.csv", text) }
     heard = run_command(tell_h1.replace(part, typed_as))
@@ -369,7 +341,7 @@ test "a contact is kept when the reader of its history stops early" with scenari
     heard = start_command(tell_h1)
     heard.close_output()
     expect heard.wait_for_exit(1s) == 141
-    expect read_file("day/office.csv") == "{columns}{h1_told}\n"
+    expect read_file("day/office.csv") == "{office_header}{h1_told}\n"
   })
 }
 
@@ -381,7 +353,7 @@ test "a record and another command at once act as if one had waited" with scenar
   second = each(tell("H2"), "history day")
   has_file = each(false, true)
   on(small_day, () => {
-    if has_file { write_file("day/office.csv", "{columns}{earlier}") }
+    if has_file { write_file("day/office.csv", "{office_header}{earlier}") }
     check_concurrent(tell_h1, second)
   })
 }
@@ -393,19 +365,19 @@ test "three staff who record at once lose nothing, even if there's no file yet" 
     expect runs.all(run => run.exit_code == 0)
 
     text = read_file("day/office.csv") else panic("it was just made")
-    expect text.starts_with(columns)
+    expect text.starts_with(office_header)
     expect text.lines()[1..].sorted().join("\n")
       == homes.map(home => h1_told.replace("H1", home)).join("\n")
   })
 }
 
 test "whatever fails, a contact is recorded whole or not at all" with scenarios {
-  had: Text? = each(none, "{columns}{earlier}\n")
+  had: Text? = each(none, "{office_header}{earlier}\n")
   on(small_day, () => {
     if had is some(text) { write_file("day/office.csv", text) }
     heard = simulate(() => run_command(tell_h1))
     has = read_file("day/office.csv")
-    is_recorded = has == "{had else columns}{h1_told}\n"
+    is_recorded = has == "{had else office_header}{h1_told}\n"
     expect is_recorded or has == had
     if heard.exit_code == 0 { expect is_recorded }
     if heard.exit_code == 3 { expect heard.stderr.contains("a power cut may lose it") }
@@ -423,7 +395,7 @@ test "whatever the disk fails to do, record says truly whether it recorded" with
     // As for history, the exit code is also 2 if the output can't be written.
     is_output_lost = heard.stderr.contains("the output is incomplete")
     expect heard.stderr.contains("the contact was recorded") == is_output_lost
-    (had, has) = ("{columns}{earlier}\n", read_file("day/office.csv"))
+    (had, has) = ("{office_header}{earlier}\n", read_file("day/office.csv"))
     if heard.stderr.contains("may have been recorded") {
       // It can't tell only if the write fails, and then so does reading the file back.
       expect heard.exit_code == 2 and (has == had or has == "{had}{h1_told}\n")
@@ -441,7 +413,7 @@ test "a full disk records nothing, and the reports don't need to write" with sce
     heard = run_command(tell_h1)
     expect heard.exit_code == 2 and heard.stdout == "" and heard.stderr.contains("office.csv")
     expect not heard.stderr.contains("recorded")
-    expect read_file("day/office.csv") == "{columns}{earlier}\n"
+    expect read_file("day/office.csv") == "{office_header}{earlier}\n"
 
     changes = main_host().edit_disk(disk => disk.changes_tried)
     expect run_command("calls day").exit_code == 0 and run_command("history day").exit_code == 0

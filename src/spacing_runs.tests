@@ -2,7 +2,7 @@
 
 import server/scenarios { CommandResult, run_command, write_file }
 import ./districts { School, sibling_district }
-import ./main
+import ./runs/days { with_files }
 
 // Unicode's White_Space characters.
 const white_space = "\u{a0} \t\n\u{b}\u{c}\r\u{85}\u{1680}\u{2000}\u{2001}\u{2002}\u{2003}\u{2004}"
@@ -21,7 +21,7 @@ data Cell { file: Int, row: Int, column: Int, text: Text }
 // Runs a command on all six files, with each cell rewritten. No generated cell holds a comma.
 fn run_with(seed: u64, command: Str, rewrite: fn(Cell) -> Text) -> CommandResult {
   var heard = CommandResult {}
-  scenarios.run(main.main, autostart: false, () => {
+  with_files([], () => {
     for file, (name, had) in sibling_district(seed).files() {
       var written = ""
       for row, line in had.lines() {
