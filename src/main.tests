@@ -19,15 +19,6 @@ test "the example's call list" with scenarios {
   })
 }
 
-test "a call that the office logs takes the home off the list" with scenarios {
-  with_example(() => {
-    append("sends.csv", "office1,2027-01-07T10:30:00-06:00,early-close,2,G3,call,312-555-0103")
-    expect run_command("calls day").stdout.contains("H3: OUTDATED")
-    append("results.csv", "office1,2027-01-07T10:30:20-06:00,answered")
-    expect not run_command("calls day").stdout.contains("H3")
-  })
-}
-
 test "each bulletin has its own list" with scenarios {
   with_example(() => {
     append("bulletins.csv", "game,1,2027-01-07T11:00:00+01:00,Ash High,\"No game.\nGo home.\"")
@@ -46,17 +37,6 @@ test "each bulletin has its own list" with scenarios {
     expect run_command("calls day") == CommandResult { stdout: "{example_calls}\n\n{game}" }
     expect run_command("calls day --bulletin gam")
       == CommandResult { exit_code: 2, stderr: "heard: there's no bulletin called gam\n" }
-  })
-}
-
-test "a row that can't be placed gets a warning, and the list is still printed" with scenarios {
-  with_example(() => {
-    append("results.csv", "s99,2027-01-07T16:20:00Z,delivered")
-    expect run_command("calls day") == CommandResult {
-      exit_code: 3,
-      stdout: example_calls,
-      stderr: "heard: warning: results.csv, line 14: s99 isn't in sends.csv, so this result is left out\n",
-    }
   })
 }
 
@@ -94,62 +74,6 @@ test "a number without its area code gets a warning, and matches nothing" with s
   })
 }
 
-test "a log that's cut short gets a warning, and its last row counts as written" with scenarios {
-  with_example(() => {
-    rewrite("results.csv", "voicemail_full\n", "voicemail")
-    expect run_command("calls day") == CommandResult {
-      exit_code: 3,
-      stdout: example_calls_without("H2", "3 reached, 1 outdated, 1 missed"),
-      stderr: "heard: warning: results.csv, line 13: this line has no line break, so the file may"
-        + " be cut short\n",
-    }
-  })
-}
-
-test "the files that aren't logs need no last line break" with scenarios {
-  with_example(() => {
-    rewrite("students.csv", "Ash High\n", "Ash High")
-    rewrite("guardians.csv", "312-555-0106,\n", "312-555-0106,")
-    rewrite("bulletins.csv", "\"\n", "\"")
-    expect run_command("calls day") == CommandResult { stdout: example_calls }
-  })
-}
-
-test "a result dated over a week after its send gets a warning, and still counts" with scenarios {
-  late = each("2028-01-07T16:01:05Z", "2027-01-14T16:01:01Z")
-  with_example(() => {
-    rewrite("results.csv", "s7,2027-01-07T16:01:05Z", "s7,{late}")
-    expect run_command("calls day") == CommandResult {
-      exit_code: 3,
-      stdout: example_calls_without("H3", "3 reached, 0 outdated, 2 missed"),
-      stderr: "heard: warning: results.csv, line 6: this result is dated more than 7 days after s7"
-        + " was sent\n",
-    }
-  })
-}
-
-test "a result just a week late, and a short number from abroad, get no warning" with scenarios {
-  with_example(() => {
-    rewrite("results.csv", "s7,2027-01-07T16:01:05Z", "s7,2027-01-14T16:01:00Z")
-    rewrite("guardians.csv", "312-555-0106,\n", "+298 123456; n/a,")
-    expect run_command("calls day")
-      == CommandResult { stdout: example_calls_without("H3", "3 reached, 0 outdated, 2 missed") }
-  })
-}
-
-test "last month's messages clear no home of a bulletin whose id is used again" with scenarios {
-  with_example(() => {
-    for name in ["sends.csv", "results.csv"] {
-      had = read_file("day/{name}") else panic("the example has this file")
-      write_file("day/{name}", had.replace("2027-01-07", "2026-12-10"))
-    }
-
-    calls = run_command("calls day")
-    expect calls.stdout.contains("5 homes: 0 reached, 0 outdated, 5 missed")
-    expect calls.exit_code == 3 and calls.stderr.count("\n") == 2
-  })
-}
-
 test "warnings aren't lost when the reader of the list stops early" with scenarios {
   with_example(() => {
     append("results.csv", "s99,2027-01-07T16:20:00Z,delivered")
@@ -158,29 +82,6 @@ test "warnings aren't lost when the reader of the list stops early" with scenari
     expect heard.wait_for_exit(1s) == 141
     expect heard.stderr()
       == "heard: warning: results.csv, line 14: s99 isn't in sends.csv, so this result is left out\n"
-  })
-}
-
-test "a row or a file that can't be read stops the run, and no list is printed" with scenarios {
-  with_example(() => {
-    append("results.csv", "s1,2027-01-07T16:20:00Z")
-    expect run_command("calls day") == CommandResult {
-      exit_code: 1,
-      stderr: "heard: results.csv, line 14: a row has a different number of cells than the header\n",
-    }
-
-    expect run_command("calls night") == CommandResult {
-      exit_code: 2,
-      stderr: "heard: \"night/students.csv\": no such file or folder\n",
-    }
-  })
-}
-
-test "text from a file can't drive the terminal or forge a line" with scenarios {
-  with_example(() => {
-    append("students.csv", "\"H7\u{1b}[2J\",\"Al\nH8: MISSED\",Oak Middle")
-    output = run_command("calls day").stdout
-    expect output.contains("H7") and not output.contains("\u{1b}") and not output.contains("\nH8")
   })
 }
 

@@ -1,8 +1,55 @@
-// These tests run the real main on generated districts, with any white space in their cells.
+// White space around a cell, and inside a school's name.
 
 import server/scenarios { CommandResult, run_command, write_file }
-import ./districts { School, sibling_district }
-import ./runs/days { with_files }
+import ../districts { School, sibling_district }
+import ./days { Day, closing, printed, quiet_day, refused, run_on, with_files }
+
+test "a cell with only spaces that nobody can see is blank" with scenarios {
+  students = "H1,Mia,Oak Middle\n\u{a0},Zoe,Oak Middle\n\u{a0},Leo,Oak Middle"
+  expect run_on(Day { ..quiet_day(homes: 1), students }, "calls day")
+    == refused("students.csv, line 3: household: can't be blank")
+
+  bulletins = closing("Oak Middle").replace("Closing at 12:30.", "\u{3000} \u{a0}")
+  expect run_on(Day { ..quiet_day(homes: 1), bulletins }, "calls day")
+    == refused("bulletins.csv, line 3: text: can't be blank")
+}
+
+test "a school is one school however it's spaced, and is printed as it's spelled" with scenarios {
+  day = Day {
+    ..quiet_day(homes: 4),
+    students: """
+      H1,Mia,Oak Middle
+      H2,Zoe,Oak  Middle
+      H3,Leo,Oak\u{a0}Middle
+      H4\u{a0},Ivy,Oak Middle
+      """,
+    bulletins: closing("oak \u{a0}middle"),
+    sends: "s1,2026-01-07T10:01:00-06:00,close,2,G4,text,312-555-0104",
+    results: "s1,2026-01-07T10:01:05-06:00,delivered",
+  }
+
+  calls = """
+    4 homes: 1 reached, 0 outdated, 3 missed
+
+    == Oak Middle: 3 homes to call ==
+
+    H1: MISSED
+      Child     Mia (Oak Middle)
+      Guardian  Ana: 312-555-0101
+      Tried     nothing was sent
+
+    H2: MISSED
+      Child     Zoe (Oak  Middle)
+      Guardian  Kim: 312-555-0102
+      Tried     nothing was sent
+
+    H3: MISSED
+      Child     Leo (Oak\u{a0}Middle)
+      Guardian  Ben: 312-555-0103
+      Tried     nothing was sent
+    """
+  expect run_on(day, "calls day --by-school") == printed(calls)
+}
 
 // Unicode's White_Space characters.
 const white_space = "\u{a0} \t\n\u{b}\u{c}\r\u{85}\u{1680}\u{2000}\u{2001}\u{2002}\u{2003}\u{2004}"
