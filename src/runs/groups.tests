@@ -1,7 +1,7 @@
-// These tests run the real main on a simulated machine, with the call list grouped by school.
+// The call list grouped by school.
 
 import server/scenarios { CommandResult, read_file, run_command }
-import ./runs/days { Day, closing, on, printed }
+import ./days { Day, closing, on, printed }
 
 const three_schools = Day {
   students: """
