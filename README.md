@@ -200,7 +200,7 @@ still keep a home off the list.
 
 Both reports, and the call list by school, are run on generated districts, with their own rosters,
 bulletins, versions, phones, emails, placeholders, contacts and time zones, and every line of each is
-compared with an independent model (src/report_model.tests). Generated and damaged logs check that
+compared with an independent model (src/models/every_line.tests). Generated and damaged logs check that
 each row is kept, warned of or refused at its line, and that no cut inside a line goes unnoticed
 (src/log_rows.tests).
 

@@ -1,7 +1,7 @@
 // Phones and emails that are unclear, too short or not on file.
 
 import server/scenarios { CommandResult, run_command }
-import ../districts { Spelled }
+import ./districts { Spelled }
 import ./days { append, example_calls, rewrite, with_example }
 
 test "two numbers without a ; get a warning, since they hide an old version" with scenarios {

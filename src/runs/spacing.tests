@@ -1,7 +1,7 @@
 // White space around a cell, and inside a school's name.
 
 import server/scenarios { CommandResult, run_command, write_file }
-import ../districts { School, sibling_district }
+import ./districts { School, sibling_district }
 import ./days { Day, closing, printed, quiet_day, refused, run_on, with_files }
 
 test "a cell with only spaces that nobody can see is blank" with scenarios {

@@ -1,7 +1,8 @@
-// A slow model of what the program prints for a district, by the rules in SPEC.md and NOTES.md. It
-// calls nothing of the program's, and replays the morning a tick at a time.
+// A slow model of every line that the program prints for a generated district, which
+// src/runs/generated_days.tests compares with the real thing. It replays the morning a tick at a
+// time. It calls nothing of the program's, and shares nothing with who_is_called.tests.
 
-import ./districts {
+import ../runs/districts {
   Address, Listing, District, Household, Issue, School, Send, Topic, Visit, Zone, last_tick,
   send_id,
 }

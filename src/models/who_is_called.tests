@@ -1,11 +1,12 @@
-// Compares the printed call list with a slow model of the rules in SPEC.md and NOTES.md, on
-// generated logs. The model calls nothing of the program's.
+// A small, slow model of just which homes are MISSED or OUTDATED, compared with the call list on
+// one fixed roster and generated logs. The model calls nothing of the program's, and shares nothing
+// with every_line.tests, so that a slip in one can't hide in the other.
 
-import ./bulletins { read_bulletins }
-import ./histories { histories }
-import ./logs { read_logs }
-import ./report
-import ./roster { read_roster }
+import ../bulletins { read_bulletins }
+import ../histories { histories }
+import ../logs { read_logs }
+import ../report
+import ../roster { read_roster }
 
 // Mia has two homes, and a brother in the first. H3 is at a school that the bulletin isn't for.
 const students = "household,name,school\nH1,Mia,Elm\nH1,Leo,Oak\nH2,Mia,Elm\nH3,Zoe,Ash"
