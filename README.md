@@ -202,7 +202,7 @@ Both reports, and the call list by school, are run on generated districts, with 
 bulletins, versions, phones, emails, placeholders, contacts and time zones, and every line of each is
 compared with an independent model (src/models/every_line.tests). Generated and damaged logs check that
 each row is kept, warned of or refused at its line, and that no cut inside a line goes unnoticed
-(src/log_rows.tests).
+(src/logs.tests).
 
 The program only reads the folder that it's given, and only changes office.csv there, which is
 enforced as it runs. But if office.csv is a link, the file that it leads to is read and changed, even
