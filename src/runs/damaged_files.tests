@@ -1,4 +1,4 @@
-// Files that are missing, unreadable, cut short or joined, or whose text is hostile.
+// Files that are missing, unreadable, contradictory, cut short or joined, or whose text is hostile.
 
 import server/scenarios { CommandResult, run_command }
 import ./days {
@@ -55,6 +55,28 @@ test "a repeated header is refused, and doesn't become a home" with scenarios {
     """
   expect run_on(Day { ..quiet_day(homes: 2), guardians }, "history day")
     == refused("guardians.csv, line 3: the header is repeated")
+}
+
+test "a second export's header is refused as that, though its mark and quotes aren't valid CSV"
+    with scenarios {
+  students = """
+    H1,Mia,Elm
+    \u{feff}"School","Grade","Name","Household"
+    "Oak","6","Zoe","H2"
+    """
+  expect run_on(Day { students, guardians: "G1,H1,Ana,312-555-0101," }, "calls day")
+    == refused("students.csv, line 3: the header is repeated")
+}
+
+test "a guardian in two homes is refused" with scenarios {
+  day = Day {
+    students: "H1,Mia,Elm\nH2,Mia,Elm",
+    guardians: "G1,H1,Ana,312-555-0101,\nG1,H2,Ana,312-555-0101,",
+    bulletins: closing("Elm"),
+  }
+
+  expect run_on(day, "calls day")
+    == refused("guardians.csv, line 3: guardian G1 is already in household H1")
 }
 
 test "text from a file can't drive the terminal or forge a line" with scenarios {

@@ -1,7 +1,7 @@
 // Messages that were sent before their version was issued.
 
 import server/scenarios { CommandResult, read_file, run_command, write_file }
-import ./days { Day, printed, quiet_day, run_on, with_example }
+import ./days { Day, closing, printed, quiet_day, run_on, with_example }
 
 fn early_warning(line: Int, version: Int) -> Text {
   "heard: warning: sends.csv, line {line}: this is dated before version {version} of close was"
@@ -76,6 +76,49 @@ test "a superseded version that was sent too early still outdates its home" with
     ..printed(history),
     exit_code: 3,
     stderr: early_warning(3, version: 1) + early_warning(4, version: 2),
+  }
+}
+
+test "an early send still outdates a home that shares its phone, and another mark comes first"
+    with scenarios {
+  day = Day {
+    students: "H1,Mia,Elm\nH2,Mia,Elm",
+    guardians: """
+      G1,H1,Ana,312-555-0101,
+      G2,H2,Ben,312-555-0102; 312-555-0101,
+      """,
+    bulletins: closing("Elm"),
+    sends: """
+      s1,2026-01-07T08:59:00-06:00,close,1,G1,text,312-555-0101
+      s2,2026-01-07T10:01:00-06:00,close,2,G2,text,312-555-0102
+      s3,2026-01-07T09:30:00-06:00,close,2,G1,text,312-555-0177
+      """,
+    results: """
+      s1,2026-01-07T10:12:00-06:00,delivered
+      s2,2026-01-07T10:01:05-06:00,delivered
+      s3,2026-01-07T09:30:05-06:00,delivered
+      """,
+  }
+
+  calls = """
+    2 homes: 0 reached, 1 outdated, 1 missed
+
+    H1: MISSED
+      Child     Mia (Elm)
+      Guardian  Ana: 312-555-0101
+      Tried     v1 to Ana: text delivered at 312-555-0101 (sent too early)
+      Tried     v2 to Ana: text delivered at 312-555-0177 (not on file)
+
+    H2: OUTDATED, last received version 1 at 2026-01-07 10:12:00 (text delivered)
+      Child     Mia (Elm)
+      Guardian  Ben: 312-555-0102, 312-555-0101
+      Tried     v1 to someone else: text delivered at 312-555-0101 (shared)
+      Tried     v2 to Ben: text delivered
+    """
+  expect run_on(day, "calls day") == CommandResult {
+    ..printed(calls),
+    exit_code: 3,
+    stderr: early_warning(2, version: 1) + early_warning(4, version: 2),
   }
 }
 

@@ -1,7 +1,7 @@
 // The call list grouped by school.
 
 import server/scenarios { CommandResult, read_file, run_command }
-import ./days { Day, closing, on, printed }
+import ./days { Day, closing, on, printed, run_on }
 
 const three_schools = Day {
   students: """
@@ -243,6 +243,35 @@ test "siblings at two schools make one entry, under the school that's closing" w
   on(day, () => {
     expect run_command("calls day --by-school") == printed(calls)
   })
+}
+
+test "of two schools that are closing, a home goes under its first child's" with scenarios {
+  day = Day {
+    students: "H1,Leo,Ash\nH2,Zoe,Elm\nH1,Mia,Oak\nH1,Ivy,Elm",
+    guardians: "G1,H1,Ana,312-555-0101,",
+    bulletins: closing("Elm; Oak"),
+  }
+
+  calls = """
+    2 homes: 0 reached, 0 outdated, 2 missed
+
+    == Elm: 1 home to call ==
+
+    H2: MISSED
+      Child     Zoe (Elm)
+      Guardian  none on file
+      Tried     nothing was sent
+
+    == Oak: 1 home to call ==
+
+    H1: MISSED
+      Child     Leo (Ash)
+      Child     Mia (Oak)
+      Child     Ivy (Elm)
+      Guardian  Ana: 312-555-0101
+      Tried     nothing was sent
+    """
+  expect run_on(day, "calls day --by-school") == printed(calls)
 }
 
 test "a school's name can't take the homes that have none, or forge a line" with scenarios {

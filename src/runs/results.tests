@@ -2,7 +2,7 @@
 
 import server/scenarios { CommandResult, run_command }
 import ./days {
-  Day, append, example_calls, example_calls_without, printed, quiet_day, rewrite, run_on,
+  Day, append, closing, example_calls, example_calls_without, printed, quiet_day, rewrite, run_on,
   with_example,
 }
 
@@ -51,6 +51,37 @@ test "a full mailbox takes back an answer or a voicemail, but not a later one or
       Tried     v2 to Kim: call voicemail full
     """
   expect run_on(Day { ..quiet_day(homes: 4), sends, results }, "calls day") == printed(calls)
+}
+
+test "a full mailbox takes back an old version too, but the office's takes back nothing"
+    with scenarios {
+  day = Day {
+    students: "H1,Mia,Elm\nH2,Leo,Elm",
+    guardians: """
+      G1,H1,Ana,312-555-0101,
+      G2,H2,Ben,312-555-0102,
+      """,
+    bulletins: closing("Elm"),
+    sends: """
+      s1,2026-01-07T09:59:00-06:00,close,1,G1,call,312-555-0101
+      s2,2026-01-07T10:01:00-06:00,close,2,G1,text,312-555-0101
+      s3,2026-01-07T10:01:00-06:00,close,2,G2,call,312-555-0102
+      """,
+    results: """
+      s2,2026-01-07T10:01:05-06:00,delivered
+      s1,2026-01-07T10:02:00-06:00,answered
+      s1,2026-01-07T10:02:30-06:00,voicemail_full
+      s3,2026-01-07T10:01:20-06:00,answered
+      """,
+    office: "2026-01-07T10:20:00-06:00,close,2,H2,voicemail_full,312-555-0102,Pat,",
+  }
+
+  calls = """
+    2 homes: 2 reached, 0 outdated, 0 missed
+
+    There's nobody to call.
+    """
+  expect run_on(day, "calls day") == printed(calls)
 }
 
 test "a row that can't be placed gets a warning, and the list is still printed" with scenarios {
