@@ -9,7 +9,8 @@ import ./groups { Group, by_school }
 import ./histories { History, call_list }
 import ./message { Outcome }
 import ./roster { Guardian, Home, Roster }
-import ./standing { Attempt, OfficeAttempt, Receipt, Route }
+import ./routes { Route }
+import ./standing { Attempt, OfficeAttempt, Receipt }
 
 const nobody_to_call = "\nThere's nobody to call.\n"
 

@@ -3,12 +3,11 @@
 
 import ./bulletins { Bulletin }
 import ./contact { Contact }
+import ./contact_routes { are_contacts_at }
 import ./groups { by_school }
-import ./histories {
-  History, are_attempts_at, are_contacts_at, call_list, concerns, has_last_word, histories,
-  old_news_is_before,
-}
+import ./histories { History, call_list, concerns, has_last_word, histories, old_news_is_before }
 import ./message { Message, Version, receipt }
+import ./message_routes { are_attempts_at }
 import ./roster { Home, Roster }
 import ./standing { Receipt, is_receipt_of }
 

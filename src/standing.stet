@@ -2,14 +2,7 @@
 
 import ./contact { Contact, Response }
 import ./message { Channel, Message, Outcome, Version, receipt }
-
-// How a message bears on one home.
-pub type Route =
-  | own          // It went to one of the home's guardians, at an address that the home has on file.
-  | early        // It would be :own, but it was sent before its version was issued.
-  | placeholder  // It went to one of them, at an address that this home and too many others list.
-  | unlisted     // It went to one of them, at an address that the home doesn't list.
-  | shared       // It went to someone else, at an address that this home has on file too.
+import ./routes { Route }
 
 pub data Attempt { message: Message, route: Route }
 
