@@ -3,7 +3,7 @@
 import ./contact { Contact }
 import ./message { Version }
 import ./roster { Roster }
-import ./routes { Route, addressee_route, is_filed }
+import ./routes { Route, is_filed, route_by_address }
 import ./standing { OfficeAttempt }
 
 // How a contact bears on a home, going by the homes' own records and not by the roster's indexes.
@@ -15,8 +15,8 @@ spec fn office_route(
 ) -> Route? {
   home = try roster.homes.get(household)
   if contact.household == household {
-    phone = contact.phone else return :own
-    if roster.is_on_file(phone, home) { return :own }
+    phone = contact.phone else return :direct
+    if roster.is_on_file(phone, home) { return :direct }
     return if home.lists(phone) { :placeholder } else { :unlisted }
   }
 
@@ -104,10 +104,9 @@ fn homes_for(contact: Contact, roster: Roster, current: Version) -> List<(Text, 
     }
   }
 
-  phone = contact.phone else return [(contact.household, :own)]
+  phone = contact.phone else return [(contact.household, :direct)]
   is_placeholder = roster.is_placeholder(phone)
-  is_listed = roster.is_listed_by(phone, contact.household)
-  route = addressee_route(is_listed, is_placeholder, is_early: false)  // Early ones are left out.
+  route = route_by_address(roster.is_listed_by(phone, contact.household), is_placeholder)
   var homes: List<(Text, Route)> = [(contact.household, route)]
   if contact.response is :voicemail and contact.version != current and not is_placeholder {
     others = roster.homes_at(phone).filter(household => household != contact.household)

@@ -24,7 +24,7 @@ pub fn trails(attempts: [Attempt]) -> List<Trail> {
     edit trail = found.get_or_insert((version, guardian), Trail { version, guardian })
 
     // A home sees only the last of someone else's messages to arrive, which is too little to link.
-    cause = if attempt.route is :shared { none } else { trail.cause_at(attempt.message.sent_at) }
+    cause = if attempt.route.is_own { trail.cause_at(attempt.message.sent_at) } else { none }
     trail.steps.push(Step { attempt, cause })
   }
 

@@ -17,7 +17,7 @@ fn sent(
     reports: results.map(((at, outcome)) => Report { at: Moment.epoch() + 1s * at, outcome }),
   }
 
-  Attempt { message, route: :own }
+  Attempt { message, route: :direct }
 }
 
 fn causes(attempts: [Attempt]) -> List<Cause?> {

@@ -145,8 +145,8 @@ pub fn histories(
     attempts: List<Attempt> = by_home.get(household) else []
     office: List<OfficeAttempt> = office_by_home.get(household) else []
     is_tracked = bulletin.is_for(home)
-      or attempts.any(attempt => attempt.route is not :shared)
-      or office.any(attempt => attempt.route is not :shared)
+      or attempts.any(attempt => attempt.route.is_own)
+      or office.any(attempt => attempt.route.is_own)
     prove is_tracked == concerns(bulletin, household, home, messages, contacts)
 
     if is_tracked {

@@ -3,7 +3,7 @@
 import ./bulletins { Bulletin }
 import ./message { Message, Version, receipt }
 import ./roster { Home, Roster, address_key }
-import ./routes { Route, addressee_route, is_filed }
+import ./routes { Route, is_filed, route_by_address }
 import ./standing { Attempt }
 
 pub spec fn is_sent_to(message: Message, household: Text, roster: Roster) -> Bool {
@@ -15,7 +15,7 @@ spec fn route_to(home: Home, message: Message, roster: Roster, bulletin: Bulleti
   is_on_file = roster.is_on_file(message.to, home)
   if home.guardians.has(message.guardian) {
     if is_on_file {
-      return if bulletin.was_issued_after(message) { :early } else { :own }
+      return if bulletin.was_issued_after(message) { :early } else { :direct }
     }
 
     return if home.lists(message.to) { :placeholder } else { :unlisted }
@@ -118,7 +118,7 @@ pub fn attempts_by_home(
   claim every household, attempts in result {
     every attempt in attempts {
       messages.has(attempt.message)
-        and (attempt.route is not :shared) == is_sent_to(attempt.message, household, roster)
+        and attempt.route.is_own == is_sent_to(attempt.message, household, roster)
     }
   }
 
@@ -130,7 +130,7 @@ pub fn attempts_by_home(
     }
   }
 
-  // An own address is told from an unlisted one, and the last to arrive at a shared one gets to
+  // An address on file is told from an unlisted one, and the last to arrive at a shared one gets to
   // each home.
   claim every household, home in roster.homes {
     are_attempts_at(home, result.get(household) else [], messages, roster, bulletin)
@@ -204,7 +204,7 @@ spec fn belongs(
 ) -> Bool {
   roster.homes.get(household) is some(home)
     and route_to(home, attempt.message, roster, bulletin) == attempt.route
-    and (attempt.route is not :shared or last.has(attempt.message.id))
+    and (attempt.route.is_own or last.has(attempt.message.id))
 }
 
 fn add_attempts(
@@ -225,8 +225,8 @@ fn add_attempts(
   addressee = roster.home_of_guardian.get(message.guardian)
   is_placeholder = roster.is_placeholder(message.to)
   if addressee is some(household) {
-    is_listed = roster.is_listed_by(message.to, household)
-    route = addressee_route(is_listed, is_placeholder, bulletin.is_too_early(message))
+    var route = route_by_address(roster.is_listed_by(message.to, household), is_placeholder)
+    if route is :direct and bulletin.is_too_early(message) { route = :early }
     by_home.get_or_insert(household, []).push(Attempt { message, route })
   }
 

@@ -130,7 +130,7 @@ fn trail_text(trail: Trail, home: Home) -> Text {
 
     message = step.attempt.message
     words.add("{message.channel.name} {outcome_text(final_outcome(message))}")
-    if step.attempt.route is not :own { words.add(" at {address_text(step.attempt)}") }
+    if step.attempt.route is not :direct { words.add(" at {address_text(step.attempt)}") }
   }
 
   words
@@ -151,7 +151,7 @@ fn means_text(attempt: OfficeAttempt) -> Text {
 // Another home's note is left out, since the entry may be read out to the family.
 fn response_text(attempt: OfficeAttempt) -> Text {
   label = attempt.contact.response.label
-  if attempt.route is not :shared and attempt.contact.note is some(note) {
+  if attempt.route.is_own and attempt.contact.note is some(note) {
     "{label}; {note}"
   } else {
     label
@@ -228,7 +228,7 @@ fn address_text(attempt: Attempt) -> Text { marked(attempt.message.to, attempt.r
 
 fn marked(address: Str, route: Route) -> Text {
   match route {
-    :own => address
+    :direct => address
     :early => "{address} (sent too early)"
     :placeholder => "{address} (shared by too many homes)"
     :unlisted => "{address} (not on file)"

@@ -6,7 +6,7 @@ import ./routes { Route }
 
 pub data Attempt { message: Message, route: Route }
 
-// A contact has the route of a call to its home's guardian at that phone. In person, it's :own.
+// A contact has the route of a call to its home's guardian at that phone. In person, it's :direct.
 pub data OfficeAttempt { contact: Contact, route: Route }
 
 // A version arrived somewhere that bears on a home. Unless it's sure, it may not have got there.
@@ -17,14 +17,14 @@ pub type Standing = missed | outdated(Receipt) | reached(Receipt)
 pub fn Attempt.receipt(self) -> Receipt? {
   claim result?.at == receipt(@message.reports)?.at
   claim if result is some(found) {
-    found.version == @message.version and found.is_sure == (@route is :own)
+    found.version == @message.version and found.is_sure == (@route is :direct)
   }
 
   report = try receipt(@message.reports)
   Receipt {
     at: report.at,
     version: @message.version,
-    is_sure: @route is :own,
+    is_sure: @route is :direct,
     means: :logged(@message.channel, report.outcome),
   }
 }
@@ -35,14 +35,14 @@ pub fn OfficeAttempt.receipt(self) -> Receipt? {
   claim if result is some(found) {
     found.at == @contact.at
       and found.version == @contact.version
-      and found.is_sure == not (@contact.response is :voicemail and @route is not :own)
+      and found.is_sure == not (@contact.response is :voicemail and @route is not :direct)
   }
 
   if not @contact.response.is_received { return none }
   Receipt {
     at: @contact.at,
     version: @contact.version,
-    is_sure: @route is :own or @contact.response is :told,
+    is_sure: @route is :direct or @contact.response is :told,
     means: :office(@contact.response),
   }
 }

@@ -1,6 +1,6 @@
 import ./message { Report }
 
-fn attempt(version: Version, outcome: Outcome, minute: Int, route: Route = :own) -> Attempt {
+fn attempt(version: Version, outcome: Outcome, minute: Int, route: Route = :direct) -> Attempt {
   message = Message {
     id: "m{minute}",
     sent_at: Moment.epoch(),
