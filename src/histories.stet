@@ -89,10 +89,6 @@ pub fn histories(
   roster: Roster,
 ) -> List<History> {
   claim every household, home in roster.homes {
-    if bulletin.is_for(home) { result.any(history => history.household == household) }
-  }
-
-  claim every household, home in roster.homes {
     if concerns(bulletin, household, home, messages, contacts) {
       result.any(history => history.household == household)
     }
