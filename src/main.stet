@@ -9,7 +9,7 @@ import ./bulletins { Bulletin, read_bulletins }
 import ./contact { Contact, Response }
 import ./groups
 import ./histories { histories }
-import ./logs { read_logs }
+import ./logs { Logs, read_logs }
 import ./message { Message, Version }
 import ./office { Office, Rejected, read_office, with_contact }
 import ./report
@@ -58,6 +58,12 @@ RecordOptions is cli.Cli {
   at as "--time T"
 }
 
+// What the five files other than office.csv hold.
+data Exports { roster: Roster, bulletins: Map<Text, Bulletin>, logs: Logs }
+
+// What to print of each bulletin.
+type View = calls(is_by_school: Bool) | history(household: Text?)
+
 type NotFound { reason: Text }
 
 const exit_bad_data: u8 = 1
@@ -82,67 +88,96 @@ fn run(options: Options) -> (Text, List<Problem>) {
   // Rule 12. A report goes without office.csv only if nothing at all has that name.
   claim if succeeds { read_office returned _ or io.exists returned false }
 
-  (folder, household): (Path, Text?) = match options.command {
-    :calls(operand, _) => (operand.path(), none)
-    :history(operand, view) => (operand.path(), view.household)
-    :record(operand, id, _, _) => (operand.path(), id)
+  match options.command {
+    :calls(folder, given) =>
+      read_report(folder.path(), options.bulletin, :calls(given.is_by_school))
+    :history(folder, given) =>
+      read_report(folder.path(), options.bulletin, :history(given.household))
+    :record(operand, household, word, details) => {
+      folder = operand.path()
+      now = Clock.now()
+      typed = typed_contact(options.bulletin, household, word, details, now)
+      exports = read_exports(folder)
+      office = record("{folder}/office.csv", typed, now, exports)
+      make_report(exports, office, options.bulletin, :history(household))
+    }
   }
+}
 
-  new_contact = contact_to_record(options)
-
-  district =
+fn read_exports(folder: Path) -> Exports {
+  roster =
     read_roster(io.read_text("{folder}/students.csv"), io.read_text("{folder}/guardians.csv"))
 
-  known = read_bulletins(io.read_text("{folder}/bulletins.csv"), district)
-  log = read_logs(
+  bulletins = read_bulletins(io.read_text("{folder}/bulletins.csv"), roster)
+  logs = read_logs(
     io.read_text("{folder}/sends.csv"),
     io.read_text("{folder}/results.csv"),
-    district,
-    known,
+    roster,
+    bulletins,
   )
 
-  contacted = if new_contact is some((typed, now)) {
-    record("{folder}/office.csv", typed, now, district, known)
-  } else if read_if_there("{folder}/office.csv") is some(text) {
-    read_office(text, district, known)
+  Exports { roster, bulletins, logs }
+}
+
+fn read_report(folder: Path, only_bulletin: Text?, view: View) -> (Text, List<Problem>) {
+  exports = read_exports(folder)
+  office = if read_if_there("{folder}/office.csv") is some(text) {
+    read_office(text, exports.roster, exports.bulletins)
   } else {
     Office {}
   }
 
-  if options.bulletin is some(id) and not known.has(id) {
-    fail NotFound { reason: "there's no bulletin called {id}" }
-  }
+  make_report(exports, office, only_bulletin, view)
+}
 
-  if household is some(id) and not district.homes.has(id) {
-    fail NotFound { reason: "there's no household called {id}" }
-  }
+fn make_report(
+  exports: Exports,
+  office: Office,
+  only_bulletin: Text?,
+  view: View,
+) -> (Text, List<Problem>) {
+  check_ids(exports, only_bulletin, view)
 
   var sections = List<Text>()
-  for id, bulletin in known {
-    if options.bulletin is some(wanted) and wanted != id { continue }
-    messages: [Message] = log.by_bulletin.get(id) else []
-    all = histories(bulletin, messages, contacted.about(id), district)
-    sections.push(match options.command {
-      :calls(_, view) if view.is_by_school => report.calls_by_school(id, bulletin, all, district)
-      :calls(_, _) => report.calls(id, bulletin.current, all)
-      :history(_, _) | :record(_, _, _, _) => report.history(id, bulletin.current, all, household)
+  for id, bulletin in exports.bulletins {
+    if only_bulletin is some(wanted) and wanted != id { continue }
+    messages: [Message] = exports.logs.by_bulletin.get(id) else []
+    all = histories(bulletin, messages, office.about(id), exports.roster)
+    sections.push(match view {
+      :calls(true) => report.calls_by_school(id, bulletin, all, exports.roster)
+      :calls(false) => report.calls(id, bulletin.current, all)
+      :history(household) => report.history(id, bulletin.current, all, household)
     })
   }
 
-  (sections.join("\n\n"), district.warnings + log.warnings + contacted.warnings)
+  (sections.join("\n\n"), exports.roster.warnings + exports.logs.warnings + office.warnings)
 }
 
-// Returns the contact that the command line gives, if it's a record, and the time now.
-fn contact_to_record(options: Options) -> (Contact, Moment)? {
-  :record(_, household, word, details) = options.command else return none
-  bulletin = options.bulletin else fail Rejected { reason: "--bulletin is needed" }
+fn check_ids(exports: Exports, only_bulletin: Text?, view: View) {
+  if only_bulletin is some(id) and not exports.bulletins.has(id) {
+    fail NotFound { reason: "there's no bulletin called {id}" }
+  }
+
+  if view is :history(some(id)) and not exports.roster.homes.has(id) {
+    fail NotFound { reason: "there's no household called {id}" }
+  }
+}
+
+// Returns the contact that record's command line gives.
+fn typed_contact(
+  bulletin_id: Text?,
+  household: Text,
+  word: Text,
+  details: RecordOptions,
+  now: Moment,
+) -> Contact {
+  bulletin = bulletin_id else fail Rejected { reason: "--bulletin is needed" }
   response = Response.from_name(word) else {
     words = Response.all.map(each => copy each.name).join(", ")
     fail Rejected { reason: "the result has to be one of {words}" }
   }
 
-  now = Clock.now()
-  typed = Contact {
+  Contact {
     at: details.at?.moment() else now,
     bulletin,
     version: details.version,
@@ -152,19 +187,11 @@ fn contact_to_record(options: Options) -> (Contact, Moment)? {
     staff: details.staff,
     note: details.note?.text(),
   }
-
-  (typed, now)
 }
 
 // Returns what the file then holds. Other runs wait their turn, and the file is replaced whole, so
 // neither a report nor a crash can see part of a row.
-fn record(
-  path: Path,
-  typed: Contact,
-  now: Moment,
-  district: Roster,
-  known: Map<Text, Bulletin>,
-) -> Office {
+fn record(path: Path, typed: Contact, now: Moment, exports: Exports) -> Office {
   // Rule 12. A new file is begun only if nothing at all has that name.
   claim before with_contact(had, _, _, _, _) { had is not none or last io.exists returned false }
 
@@ -176,7 +203,8 @@ fn record(
     had = contents.map(bytes => copy (bytes.utf8() else fail io.error(path, :not_utf8)))
 
     // A link may also have broken while this run waited for its turn.
-    saved = with_contact(had else read_if_there(path), typed, now, district, known)
+    saved =
+      with_contact(had else read_if_there(path), typed, now, exports.roster, exports.bulletins)
     copy saved.bytes
   }) catch io.Error(cause) {
     if saved.is_empty() or not is_in_place(path, saved) { fail cause }
@@ -187,8 +215,8 @@ fn record(
     )
   }
 
-  contacted = read_office(saved, district, known)
-  Office { ..contacted, warnings: contacted.warnings + warnings }
+  office = read_office(saved, exports.roster, exports.bulletins)
+  Office { ..office, warnings: office.warnings + warnings }
 }
 
 // A save's last sync can fail when the new file is already there, and others may since have added
