@@ -64,7 +64,10 @@ data Exports { roster: Roster, bulletins: Map<Text, Bulletin>, logs: Logs }
 // What to print of each bulletin.
 type View = calls(is_by_school: Bool) | history(household: Text?)
 
-type NotFound { reason: Text }
+// The command line names a bulletin or a household that the files don't have.
+type UnknownId { kind: Text, id: Text }
+
+type DeadLink { name: Text }
 
 const exit_bad_data: u8 = 1
 const exit_cant_run: u8 = 2
@@ -155,11 +158,11 @@ fn make_report(
 
 fn check_ids(exports: Exports, only_bulletin: Text?, view: View) {
   if only_bulletin is some(id) and not exports.bulletins.has(id) {
-    fail NotFound { reason: "there's no bulletin called {id}" }
+    fail UnknownId { kind: "bulletin", id }
   }
 
   if view is :history(some(id)) and not exports.roster.homes.has(id) {
-    fail NotFound { reason: "there's no household called {id}" }
+    fail UnknownId { kind: "household", id }
   }
 }
 
@@ -189,34 +192,48 @@ fn typed_contact(
   }
 }
 
-// Returns what the file then holds. Other runs wait their turn, and the file is replaced whole, so
-// neither a report nor a crash can see part of a row.
+// Adds the contact to office.csv, and returns what the file then holds.
 fn record(path: Path, typed: Contact, now: Moment, exports: Exports) -> Office {
+  saved = save_contact(path, typed, now, exports)
+  var office = read_office(saved.text, exports.roster, exports.bulletins)
+  if saved.sync_failure is some(cause) {
+    place = Place { file: "office.csv", line: saved.text.count("\n") }
+    office.warnings.push(
+      place.problem("this was recorded, but a power cut may lose it ({cause.unquoted()})")
+    )
+  }
+
+  office
+}
+
+// The text that's now in office.csv, and why it may not survive a power cut.
+data Saved { text: Text, sync_failure: io.Error? = none }
+
+// Other runs wait their turn, and the file is replaced whole, so neither a report nor a crash can
+// see part of a row.
+fn save_contact(path: Path, typed: Contact, now: Moment, exports: Exports) -> Saved {
   // Rule 12. A new file is begun only if nothing at all has that name.
   claim before with_contact(had, _, _, _, _) { had is not none or last io.exists returned false }
 
   // This stops at a broken link before the update can make its lock file where that leads.
   _ = read_if_there(path)
 
-  var saved = "", warnings = List<Problem>()
+  var new_text: Text? = none  // This stays none if the update fails before the text is made.
   io.update(path, contents => {
     had = contents.map(bytes => copy (bytes.utf8() else fail io.error(path, :not_utf8)))
 
     // A link may also have broken while this run waited for its turn.
-    saved =
-      with_contact(had else read_if_there(path), typed, now, exports.roster, exports.bulletins)
-    copy saved.bytes
+    text = with_contact(had else read_if_there(path), typed, now, exports.roster, exports.bulletins)
+    bytes = copy text.bytes
+    new_text = text
+    bytes
   }) catch io.Error(cause) {
-    if saved.is_empty() or not is_in_place(path, saved) { fail cause }
-
-    place = Place { file: "office.csv", line: saved.count("\n") }
-    warnings.push(
-      place.problem("this was recorded, but a power cut may lose it ({cause.unquoted()})")
-    )
+    text = new_text else fail cause
+    if not is_in_place(path, text) { fail cause }
+    return Saved { text, sync_failure: cause }
   }
 
-  office = read_office(saved, exports.roster, exports.bulletins)
-  Office { ..office, warnings: office.warnings + warnings }
+  Saved { text: new_text else panic("an update that succeeds has made the new text") }
 }
 
 // A save's last sync can fail when the new file is already there, and others may since have added
@@ -235,9 +252,7 @@ fn is_in_place(path: Path, saved: Str) -> Bool {
 fn read_if_there(path: Path) -> Text? {
   if not io.exists(path) { return none }
 
-  io.read_text(path) catch io.Error { reason: :missing, path: name, .. } {
-    fail NotFound { reason: "{name} is a link to a file that can't be found" }
-  }
+  io.read_text(path) catch io.Error { reason: :missing, path: name, .. } { fail DeadLink { name } }
 }
 
 fn complain(code: u8, reason: Str) -> u8 {
@@ -257,7 +272,9 @@ pub fn main() -> u8 {
   (output, warnings) = run(options) catch e {
     return match e {
       Problem(problem) => complain(exit_bad_data, "{problem}")
-      NotFound(missing) => complain(exit_cant_run, missing.reason)
+      UnknownId(unknown) => complain(exit_cant_run, "there's no {unknown.kind} called {unknown.id}")
+      DeadLink(link) =>
+        complain(exit_cant_run, "{link.name} is a link to a file that can't be found")
       Rejected(why) => complain(exit_cant_run, "nothing was recorded: {why.reason}")
       io.Error(cause) => io.report(exit_cant_run, "heard: {cause}")
     }
