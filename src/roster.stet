@@ -93,7 +93,7 @@ GuardianRow is csv.Csv
 
 pub fn read_roster(students: Str, guardians: Str) -> Roster {
   var roster = Roster {}
-  sheet.each_row<StudentRow>("students.csv", students, refuses_headers: true, (row, _) => {
+  sheet.each_row_under_one_header<StudentRow>("students.csv", students, (row, _) => {
     roster.add_student(row)
   })
 
@@ -101,7 +101,7 @@ pub fn read_roster(students: Str, guardians: Str) -> Roster {
     fail sheet.Place { file: "students.csv", line: 1 }.problem("there are no students")
   }
 
-  sheet.each_row<GuardianRow>("guardians.csv", guardians, refuses_headers: true, (row, place) => {
+  sheet.each_row_under_one_header<GuardianRow>("guardians.csv", guardians, (row, place) => {
     roster.add_guardian(row, place)
   })
 

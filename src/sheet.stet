@@ -15,42 +15,39 @@ pub Problem is Shown {
 
 pub fn Place.problem(self, reason: Str) -> Problem { Problem { place: self, reason } }
 
-const repeated_header = "the header is repeated"
-
 // Columns may come in any order and case. Extra ones are ignored, and so are blank rows. A
 // `csv.named_reader` would refuse those if they repeat a name, or aren't as wide as the header.
 // Any white space around a cell is dropped, where the library would drop only spaces and tabs.
-// `refuses_headers` is for a file where a repeated header would pass for a row.
-pub fn each_row<T: csv.Csv + Owned>(
+pub fn each_row<T: csv.Csv + Owned>(file: Str, text: Str, handle: fn(T, Place) fails Problem) {
+  {
+    var rows = Rows.new(file, text, csv.column_names<T>())
+    while rows.next() { rows.pass_to<T>(handle) }
+  } catch csv.ParseError(bad) {
+    fail Place { file, line: bad.line }.problem("{bad.kind.message()}")
+  }
+}
+
+// This is `each_row` for a file whose cells are all text, where the header of a second export would
+// pass for a row.
+pub fn each_row_under_one_header<T: csv.Csv + Owned>(
   file: Str,
   text: Str,
-  refuses_headers: Bool = false,
   handle: fn(T, Place) fails Problem,
 ) {
   names = csv.column_names<T>()
+  repeated = "the header is repeated"
   {
-    var reader = csv.reader(text, ',')
-    header: List<Text> = if next_filled_row(edit reader) { copy reader.row } else { [] }
-
-    // This comes before any row, so that a failed export can't pass for a file with no rows.
-    columns = find_columns(names, header, Place { file, line: reader.line })
-
-    while next_filled_row(edit reader) {
-      place = Place { file, line: reader.line }
-      if refuses_headers and is_header(reader.row, names) { fail place.problem(repeated_header) }
-      if reader.row.size != header.size {
-        fail place.problem("{csv.ErrorKind.wrong_cell_count.message()}")
-      }
-
-      handle(decode<T>(names, columns.map(at => copy unicode.trim(reader.row[at])), place), place)
+    var rows = Rows.new(file, text, names)
+    while rows.next() {
+      if is_header(rows.reader.row, names) { fail rows.place().problem(repeated) }
+      rows.pass_to<T>(handle)
     }
-  } catch e {
-    fail match e {
-      csv.ParseError(bad) if refuses_headers and has_header_at(text, bad.line, names) =>
-        Place { file, line: bad.line }.problem(repeated_header)
-      csv.ParseError(bad) => Place { file, line: bad.line }.problem("{bad.kind.message()}")
-      Problem(problem) => problem
-    }
+  } catch csv.ParseError(bad) {
+    // A quote can follow a byte-order mark only at the top of a file, so a second header may not
+    // be valid where it stands.
+    is_repeat = first_row(from_line(text, bad.line)) is some(row) and is_header(row, names)
+    reason: Text = if is_repeat { repeated } else { "{bad.kind.message()}" }
+    fail Place { file, line: bad.line }.problem(reason)
   }
 }
 
@@ -59,15 +56,51 @@ pub fn each_row<T: csv.Csv + Owned>(
 pub fn with_row<T: csv.Csv>(file: Str, text: Str, cells: [Text]) -> Text {
   claim if succeeds { result.starts_with(text) }
 
-  var reader = csv.reader(text, ',')
-  _ = next_filled_row(edit reader) catch _ { panic("the file was accepted") }
-  columns = find_columns(csv.column_names<T>(), reader.row, Place { file, line: reader.line })
-  var row = List.filled(reader.row.size, Text(""))
-  for field, column in columns { row[column] = cells[field] }
+  rows = Rows.new(file, text, csv.column_names<T>()) catch csv.ParseError(_) {
+    panic("the file was accepted")
+  }
+
+  var row = List.filled(rows.width, Text(""))
+  for field, column in rows.columns { row[column] = cells[field] }
 
   var added: Text = if text.ends_with("\n") { "" } else { "\n" }
   csv.add_exact_row(edit added, row, ',', :lf)
   text + added
+}
+
+// The rows below a file's header.
+type Rows {
+  file: Str,
+  reader: csv.Reader,
+  names: List<Text>,   // the columns that are wanted
+  columns: List<Int>,  // where each of those is
+  width: Int,
+}
+
+// The header is checked before any row, so that a failed export can't pass for a file with no rows.
+fn Rows.new(file: Str, text: Str, take names: List<Text>) -> Rows {
+  var reader = csv.reader(text, ',')
+  header: List<Text> = if next_filled_row(edit reader) { copy reader.row } else { [] }
+  place = Place { file, line: reader.line }
+  columns = names.map(name => match find_column(header, name) {
+    :at(column) => column
+    :missing => fail place.problem("there's no column called {name}")
+    :repeated => fail place.problem("{csv.ErrorKind.duplicate_column.message()}")
+  })
+
+  Rows { file, reader, names, columns, width: header.size }
+}
+
+fn Rows.next(edit self) -> Bool { next_filled_row(edit @reader) }
+fn Rows.place(self) -> Place { Place { file: @file, line: @reader.line } }
+
+fn Rows.pass_to<T: csv.Csv + Owned>(self, handle: fn(T, Place) fails Problem) {
+  place = @place()
+  if @reader.row.size != @width {
+    fail place.problem("{csv.ErrorKind.wrong_cell_count.message()}")
+  }
+
+  handle(decode<T>(@names, @columns.map(at => copy unicode.trim(@reader.row[at])), place), place)
 }
 
 fn next_filled_row(edit reader: csv.Reader) -> Bool {
@@ -78,30 +111,40 @@ fn next_filled_row(edit reader: csv.Reader) -> Bool {
   false
 }
 
-// Returns where each of the wanted columns is.
-fn find_columns(wanted: [Text], header: [Text], place: Place) -> List<Int> {
-  names = header.map(name => unicode.trim(name).lower_ascii())
-  wanted.map(column => {
-    if names.count(name => name == column) > 1 {
-      fail place.problem("{csv.ErrorKind.duplicate_column.message()}")
-    }
+type Column = at(Int) | missing | repeated
 
-    names.find(column) else fail place.problem("there's no column called {column}")
-  })
+// A header has to name each wanted column just once. A cell may begin with the `prefix`.
+fn find_column(header: [Text], name: Str, prefix: Str = "") -> Column {
+  var found = Column.missing
+  for at, cell in header {
+    if not unicode.trim(cell.trim_prefix(prefix)).equals_no_case_ascii(name) { continue }
+    if found is :at(_) { return :repeated }
+    found = :at(at)
+  }
+
+  found
 }
 
-fn is_header(row: [Text], wanted: [Text]) -> Bool {
-  wanted.all(column => {
-    row.count(cell => unicode.trim(cell.trim_prefix("\u{feff}")).equals_no_case_ascii(column)) == 1
-  })
+// The reader drops a byte-order mark only at the top of the file, so a later header still has its
+// own.
+fn is_header(row: [Text], names: [Text]) -> Bool {
+  names.all(name => find_column(row, name, prefix: "\u{feff}") is :at(_))
 }
 
-// A quote can follow a byte-order mark only at the top of a file, so this reads the line as if it
-// were there.
-fn has_header_at(text: Str, line: Int, wanted: [Text]) -> Bool {
-  rest = text.split('\n').list()[line - 1..].join("\n")
-  var reader = csv.reader(rest, ',')
-  (reader.next() catch _ { false }) and is_header(reader.row, wanted)
+fn from_line(text: Str, line: Int) -> Str {
+  var rest = text
+  for _ in 1..line {
+    rest = rest.cut('\n').1 else panic("the reader was at this line")
+  }
+
+  rest
+}
+
+// Returns none if the text has no row, or doesn't begin with valid CSV.
+fn first_row(text: Str) -> List<Text>? {
+  var reader = csv.reader(text, ',')
+  has_row = reader.next() catch _ { false }
+  if has_row { reader.row } else { none }
 }
 
 // The library decodes only a row that it has just read, so this gives it a sheet of one row.
