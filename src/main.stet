@@ -147,9 +147,8 @@ fn make_report(
     messages: [Message] = exports.logs.by_bulletin.get(id) else []
     all = histories(bulletin, messages, office.about(id), exports.roster)
     sections.push(match view {
-      :calls(true) => report.calls_by_school(id, bulletin, all, exports.roster)
-      :calls(false) => report.calls(id, bulletin.current, all)
-      :history(household) => report.history(id, bulletin.current, all, household)
+      :calls(is_by_school) => report.calls(id, bulletin, all, exports.roster, is_by_school)
+      :history(household) => report.history(id, bulletin, all, household)
     })
   }
 

@@ -12,27 +12,27 @@ import ./roster { Guardian, Home, Roster }
 import ./routes { Route }
 import ./standing { Attempt, OfficeAttempt, Receipt }
 
-const nobody_to_call = "\nThere's nobody to call.\n"
-
-pub fn calls(bulletin: Str, current: Edition, all: [History]) -> Text {
-  var output = heading(bulletin, current, all)
-  to_call = call_list(all)
-  if to_call.is_empty() { output.add(nobody_to_call) }
-
-  for history in to_call { output.add(entry(history, current)) }
-  output
-}
-
-pub fn calls_by_school(id: Str, bulletin: Bulletin, all: [History], roster: Roster) -> Text {
+pub fn calls(
+  id: Str,
+  bulletin: Bulletin,
+  all: [History],
+  roster: Roster,
+  is_by_school: Bool,
+) -> Text {
   proved require every history in all { roster.knows_schools_of(history.home) }
 
-  var output = heading(id, bulletin.current, all)
+  current = bulletin.current
+  var output = heading(id, current, all)
   to_call = call_list(all)
-  if to_call.is_empty() { output.add(nobody_to_call) }
+  if to_call.is_empty() { output.add("\nThere's nobody to call.\n") }
 
-  for group in by_school(to_call, bulletin, roster) {
-    output.add("\n{group_heading(group, roster)}")
-    for history in group.entries { output.add(entry(history, bulletin.current)) }
+  if is_by_school {
+    for group in by_school(to_call, bulletin, roster) {
+      output.add("\n{group_heading(group, roster)}")
+      for history in group.entries { output.add(entry(history, current)) }
+    }
+  } else {
+    for history in to_call { output.add(entry(history, current)) }
   }
 
   output
@@ -51,11 +51,12 @@ fn entry(history: History, current: Edition) -> Text {
 }
 
 // Shows every home's history, or just one's. The heading counts them all either way.
-pub fn history(bulletin: Str, current: Edition, all: [History], household: Text?) -> Text {
-  var output = heading(bulletin, current, all)
+pub fn history(id: Str, bulletin: Bulletin, all: [History], household: Text?) -> Text {
+  current = bulletin.current
+  var output = heading(id, current, all)
   shown = all.filter(each => household is none or household == each.household)
-  if household is some(id) and shown.is_empty() {
-    output.add("\n{line("{id}: this bulletin isn't for this home")}")
+  if household is some(wanted) and shown.is_empty() {
+    output.add("\n{line("{wanted}: this bulletin isn't for this home")}")
   }
 
   for each in shown {
@@ -67,7 +68,7 @@ pub fn history(bulletin: Str, current: Edition, all: [History], household: Text?
   output
 }
 
-fn heading(bulletin: Str, current: Edition, all: [History]) -> Text {
+fn heading(id: Str, current: Edition, all: [History]) -> Text {
   offset = local_offset(current).format("%:z", current.issued)
   issued = local_time(current.issued, current)
   reached = all.count(history => history.standing is :reached(_)).with_commas()
@@ -75,7 +76,7 @@ fn heading(bulletin: Str, current: Edition, all: [History]) -> Text {
   missed = all.count(history => history.standing is :missed).with_commas()
   homes = all.size.with_noun("home", "homes")
 
-  line("{bulletin}: version {current.version}, issued {issued} (times are UTC{offset})")
+  line("{id}: version {current.version}, issued {issued} (times are UTC{offset})")
     + current.text.lines().map(words => line("> {words}")).join("")
     + line("{homes}: {reached} reached, {outdated} outdated, {missed} missed")
 }

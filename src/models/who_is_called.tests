@@ -108,7 +108,7 @@ fn printed_entries(log: [Sent]) -> List<Text> {
   known = read_bulletins(corrected, district)
   joined = read_logs(sends, results, district, known)
   all = histories(known["snow"], joined.by_bulletin.get("snow") else [], [], district)
-  report.calls("snow", known["snow"].current, all)
+  report.calls("snow", known["snow"], all, district, is_by_school: false)
     .lines()
     .filter(line => line.starts_with("H"))
     .map(line => copy line.cut(',').0)
