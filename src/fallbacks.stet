@@ -47,7 +47,7 @@ fn Trail.cause_at(self, now: Moment) -> Cause? {
 
 // Later results are left out, since a second delivery would move the receipt past `now`.
 fn had_arrived(message: Message, now: Moment) -> Bool {
-  receipt(message.reports.filter(report => report.at <= now)) is not none
+  receipt(message.results.filter(logged => logged.at <= now)) is not none
 }
 
 table is_failure(outcome: Outcome) -> Bool {
@@ -56,12 +56,12 @@ table is_failure(outcome: Outcome) -> Bool {
 }
 
 fn outcome_at(message: Message, now: Moment) -> Outcome? {
-  message.reports.last_where(report => report.at <= now and report.outcome is not :sent)?.outcome
+  message.results.last_where(logged => logged.at <= now and logged.outcome is not :sent)?.outcome
 }
 
 // How a message turned out in the end, or none if it was only sent.
 pub fn final_outcome(message: Message) -> Outcome? {
-  if message.reports.any(report => report.outcome is :confirmed) { return :confirmed }
-  if receipt(message.reports) is some(heard) { return heard.outcome }
-  message.reports.last_where(report => is_failure(report.outcome))?.outcome
+  if message.results.any(logged => logged.outcome is :confirmed) { return :confirmed }
+  if receipt(message.results) is some(heard) { return heard.outcome }
+  message.results.last_where(logged => is_failure(logged.outcome))?.outcome
 }

@@ -1,9 +1,9 @@
-import ./message { Report }
+import ./message { Result }
 
 fn sent(
   second: Int,
   channel: Channel,
-  results: [(Int, Outcome)],
+  outcomes: [(Int, Outcome)],
   version: Version = 1,
   guardian: Str = "Ana",
 ) -> Attempt {
@@ -14,7 +14,7 @@ fn sent(
     guardian,
     channel,
     to: "555-0101",
-    reports: results.map(((at, outcome)) => Report { at: Moment.epoch() + 1s * at, outcome }),
+    results: outcomes.map(((at, outcome)) => Result { at: Moment.epoch() + 1s * at, outcome }),
   }
 
   Attempt { message, route: :direct }

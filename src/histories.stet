@@ -27,7 +27,7 @@ spec fn is_cleared_by(
   is_from_message = any message in messages {
     is_sent_to(message, household, roster)
       and message.version == last.version
-      and receipt(message.reports)?.at == last.at
+      and receipt(message.results)?.at == last.at
   }
 
   is_from_contact = any contact in contacts {
@@ -40,7 +40,7 @@ spec fn is_cleared_by(
   (is_from_message or is_from_contact) and every other in messages {
     if is_sent_to(other, household, roster)
         and other.version != last.version
-        and receipt(other.reports) is some(stale) {
+        and receipt(other.results) is some(stale) {
       stale.at < last.at
     }
   }

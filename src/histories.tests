@@ -1,7 +1,7 @@
 import time
 import ./bulletins { read_bulletins }
 import ./contact { Response }
-import ./message { Outcome, Report, Version }
+import ./message { Outcome, Result, Version }
 import ./roster { read_roster }
 
 // Mia lives in H1 and H2, which both list her grandmother's phone. Leo is her brother in H1.
@@ -39,8 +39,8 @@ fn text(
   outcome: Outcome = :delivered,
 ) -> Message {
   at = after_correction(minute)
-  reports: List<Report> = [Report { at, outcome }]
-  Message { id: "m{minute}", sent_at: at, version, guardian, channel: :text, to, reports }
+  results: List<Result> = [Result { at, outcome }]
+  Message { id: "m{minute}", sent_at: at, version, guardian, channel: :text, to, results }
 }
 
 fn office(

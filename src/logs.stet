@@ -2,7 +2,7 @@
 
 import csv
 import ./bulletins { Bulletin }
-import ./message { Channel, Message, Outcome, Report, Version }
+import ./message { Channel, Message, Outcome, Result, Version }
 import ./roster { Roster, address_warning }
 import ./sheet { Filled, Place, Problem }
 
@@ -38,9 +38,9 @@ spec fn warns_only_at(before: [Problem], after: [Problem], place: Place) -> Bool
   before.is_prefix_of(after) and every i in before.size..after.size { after[i].place == place }
 }
 
-spec fn is_same_send(a: Message, b: Message) -> Bool { a == Message { ..b, reports: a.reports } }
+spec fn is_same_send(a: Message, b: Message) -> Bool { a == Message { ..b, results: a.results } }
 
-// Each bulletin's messages, and each message's reports, come back in order of time.
+// Each bulletin's messages, and each message's results, come back in order of time.
 pub fn read_logs(sends: Str, results: Str, roster: Roster, bulletins: Map<Text, Bulletin>) -> Logs {
   var joiner = Joiner {}
   sheet.each_row<SendRow>("sends.csv", sends, (row, place) => {
@@ -55,9 +55,9 @@ pub fn read_logs(sends: Str, results: Str, roster: Roster, bulletins: Map<Text, 
   Logs { by_bulletin: by_bulletin(take joiner.sends), warnings: joiner.warnings }
 }
 
-// These differ only in the order of their reports, or in a report that's repeated.
+// These differ only in the order of their results, or in a result that's repeated.
 spec fn is_same_message(a: Message, b: Message) -> Bool {
-  is_same_send(a, b) and every report: Report { a.reports.has(report) == b.reports.has(report) }
+  is_same_send(a, b) and every logged: Result { a.results.has(logged) == b.results.has(logged) }
 }
 
 fn by_bulletin(take sends: Map<Text, Send>) -> Map<Text, List<Message>> {
@@ -78,7 +78,7 @@ fn by_bulletin(take sends: Map<Text, Send>) -> Map<Text, List<Message>> {
 
   var filed = Map<Text, List<Message>>()
   for _, send in take sends {
-    filed.get_or_insert(send.bulletin, []).push(with_sorted_reports(send.message))
+    filed.get_or_insert(send.bulletin, []).push(with_sorted_results(send.message))
   }
 
   for _, edit messages in filed {
@@ -88,11 +88,11 @@ fn by_bulletin(take sends: Map<Text, Send>) -> Map<Text, List<Message>> {
   filed
 }
 
-fn with_sorted_reports(take message: Message) -> Message {
+fn with_sorted_results(take message: Message) -> Message {
   claim is_same_message(result, old message)
 
-  message.reports.sort_by(report => (report.at, Int(report.outcome)))
-  message.reports.dedup()
+  message.results.sort_by(logged => (logged.at, Int(logged.outcome)))
+  message.results.dedup()
   message
 }
 
@@ -120,7 +120,7 @@ fn Joiner.add_send(
 
   // Being sent gives a message no result.
   claim if not (old @sends).has(row.send) and @sends.get(row.send) is some(kept) {
-    kept.message.reports.is_empty()
+    kept.message.results.is_empty()
   }
 
   // A new send gets a warning for an unknown guardian, one for a doubtful address, one if it's an
@@ -198,9 +198,9 @@ fn Joiner.add_result(edit self, row: ResultRow, place: Place) {
       @sends.get(row.send) is some(now)
         and now.bulletin == had.bulletin
         and is_same_send(now.message, had.message)
-        and now.message.reports
-          == had.message.reports
-            + [Report { at: sheet.read_time(row.time, place).0, outcome: row.outcome }]
+        and now.message.results
+          == had.message.results
+            + [Result { at: sheet.read_time(row.time, place).0, outcome: row.outcome }]
     } else {
       @warnings.size == (old @warnings).size + 1
     }
@@ -234,7 +234,7 @@ fn Joiner.add_result(edit self, row: ResultRow, place: Place) {
     @warnings.push(place.problem("this result is dated more than 7 days after {row.send} was sent"))
   }
 
-  send.message.reports.push(Report { at, outcome: row.outcome })
+  send.message.results.push(Result { at, outcome: row.outcome })
 }
 
 fn Joiner.warn_if_cut_short(edit self, file: Str, text: Str) {

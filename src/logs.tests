@@ -47,7 +47,7 @@ test "rows are put in order of time across zones, and repeats count once" {
   logs = joined(sends_header + sends, "{results_header}{results}\n")
   messages = logs.by_bulletin["snow"]
   expect messages.map(message => message.id) == ["s1", "s2"]
-  expect messages[0].reports.map(report => report.outcome) == [:delivered, :confirmed]
+  expect messages[0].results.map(logged => logged.outcome) == [:delivered, :confirmed]
   expect logs.warnings == []
 }
 
@@ -186,7 +186,7 @@ fn kept_rows(log: Logs) -> List<Text> {
     for sent in messages {
       whom = "{sent.guardian},{sent.channel.name},{sent.to}"
       rows.push("{sent.id},{sent.sent_at},{topic},{sent.version},{whom}")
-      for report in sent.reports { rows.push("{sent.id},{report.at},{report.outcome.name}") }
+      for logged in sent.results { rows.push("{sent.id},{logged.at},{logged.outcome.name}") }
     }
   }
 

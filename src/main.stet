@@ -93,9 +93,9 @@ fn run(options: Options) -> (Text, List<Problem>) {
 
   match options.command {
     :calls(folder, given) =>
-      read_report(folder.path(), options.bulletin, :calls(given.is_by_school))
+      report_on_folder(folder.path(), options.bulletin, :calls(given.is_by_school))
     :history(folder, given) =>
-      read_report(folder.path(), options.bulletin, :history(given.household))
+      report_on_folder(folder.path(), options.bulletin, :history(given.household))
     :record(operand, household, word, details) => {
       folder = operand.path()
       now = Clock.now()
@@ -122,7 +122,7 @@ fn read_exports(folder: Path) -> Exports {
   Exports { roster, bulletins, logs }
 }
 
-fn read_report(folder: Path, only_bulletin: Text?, view: View) -> (Text, List<Problem>) {
+fn report_on_folder(folder: Path, only_bulletin: Text?, view: View) -> (Text, List<Problem>) {
   exports = read_exports(folder)
   office = if read_if_there("{folder}/office.csv") is some(text) {
     read_office(text, exports.roster, exports.bulletins)

@@ -16,7 +16,8 @@ pub table Outcome | label: Str {
   confirmed       | "confirmed"
 }
 
-pub data Report { at: Moment, outcome: Outcome }
+// A row of results.csv. Variables call one `logged`, since `result` has its own meaning in claims.
+pub data Result { at: Moment, outcome: Outcome }
 
 pub data Message {
   id: Text,
@@ -25,7 +26,7 @@ pub data Message {
   guardian: Text,
   channel: Channel,
   to: Text,
-  reports: List<Report> = [],
+  results: List<Result> = [],
 }
 
 // A mail server or a carrier can accept a message and bounce it afterward, and a machine can pick
@@ -39,63 +40,63 @@ table is_delivery(outcome: Outcome, is_bounced_since: Bool, is_full_since: Bool)
   :sent or :bounced or :voicemail_full or :no_answer or :busy or :confirmed | _ | _ => false
 }
 
-pub spec fn shows_delivery(report: Report, reports: [Report]) -> Bool {
-  undoing: Outcome = if report.outcome is :delivered { :bounced } else { :voicemail_full }
-  report.outcome is :delivered | :answered | :voicemail and every other in reports {
-    if other.outcome == undoing { other.at < report.at }
+pub spec fn shows_delivery(logged: Result, results: [Result]) -> Bool {
+  undoing: Outcome = if logged.outcome is :delivered { :bounced } else { :voicemail_full }
+  logged.outcome is :delivered | :answered | :voicemail and every other in results {
+    if other.outcome == undoing { other.at < logged.at }
   }
 }
 
-pub spec fn shows_receipt(report: Report, reports: [Report]) -> Bool {
-  report.outcome is :confirmed or shows_delivery(report, reports)
+pub spec fn shows_receipt(logged: Result, results: [Result]) -> Bool {
+  logged.outcome is :confirmed or shows_delivery(logged, results)
 }
 
-// Returns the report that shows when a message was received: its latest delivery, or else its first
-// confirmation. The reports may be in any order.
-pub fn receipt(reports: [Report]) -> Report? {
-  claim (result is not none) == any report in reports { shows_receipt(report, reports) }
-  claim if result is some(found) { reports.has(found) and shows_receipt(found, reports) }
+// Returns the result that shows when a message was received: its latest delivery, or else its first
+// confirmation. The results may be in any order.
+pub fn receipt(results: [Result]) -> Result? {
+  claim (result is not none) == any logged in results { shows_receipt(logged, results) }
+  claim if result is some(found) { results.has(found) and shows_receipt(found, results) }
   claim if result is some(found) {
-    every report in reports {
-      if shows_delivery(report, reports) {
-        shows_delivery(found, reports) and report.at <= found.at
+    every logged in results {
+      if shows_delivery(logged, results) {
+        shows_delivery(found, results) and logged.at <= found.at
       }
     }
   }
 
   claim if result is some(found) and found.outcome is :confirmed {
-    every report in reports {
-      if report.outcome is :confirmed { found.at <= report.at }
+    every logged in results {
+      if logged.outcome is :confirmed { found.at <= logged.at }
     }
   }
 
   // Rule 1. Sending, bouncing and ringing never add up to a receipt.
-  claim if reports.all(r => r.outcome is :sent | :bounced | :voicemail_full | :no_answer | :busy) {
+  claim if results.all(r => r.outcome is :sent | :bounced | :voicemail_full | :no_answer | :busy) {
     result is none
   }
 
   // Nor does a call that ended at a full mailbox, whatever came before, unless it was
   // confirmed. Only a text or an email can be delivered.
-  spec ended_full = any full in reports {
-    full.outcome is :voicemail_full and every other in reports { other.at <= full.at }
+  spec ended_full = any full in results {
+    full.outcome is :voicemail_full and every other in results { other.at <= full.at }
   }
 
-  claim if ended_full and reports.all(r => r.outcome is not :confirmed | :delivered) {
+  claim if ended_full and results.all(r => r.outcome is not :confirmed | :delivered) {
     result is none
   }
 
-  last_bounce = reports.filter(report => report.outcome is :bounced).max_by(report => report.at)
+  last_bounce = results.filter(logged => logged.outcome is :bounced).max_by(logged => logged.at)
   last_full =
-    reports.filter(report => report.outcome is :voicemail_full).max_by(report => report.at)
-  deliveries = reports.filter(report => {
+    results.filter(logged => logged.outcome is :voicemail_full).max_by(logged => logged.at)
+  deliveries = results.filter(logged => {
     is_delivery(
-      report.outcome,
-      last_bounce is some(bounce) and bounce.at >= report.at,
-      last_full is some(full) and full.at >= report.at,
+      logged.outcome,
+      last_bounce is some(bounce) and bounce.at >= logged.at,
+      last_full is some(full) and full.at >= logged.at,
     )
   })
 
-  if deliveries.max_by(report => report.at) is some(latest) { return latest }
+  if deliveries.max_by(logged => logged.at) is some(latest) { return latest }
 
-  reports.filter(report => report.outcome is :confirmed).min_by(report => report.at)
+  results.filter(logged => logged.outcome is :confirmed).min_by(logged => logged.at)
 }

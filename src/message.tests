@@ -1,5 +1,5 @@
-fn at(minute: Int, outcome: Outcome) -> Report {
-  Report { at: Moment.epoch() + 1m * minute, outcome }
+fn at(minute: Int, outcome: Outcome) -> Result {
+  Result { at: Moment.epoch() + 1m * minute, outcome }
 }
 
 test "a message that was merely sent isn't received" {

@@ -21,15 +21,15 @@ spec fn route_to(home: Home, message: Message, roster: Roster, bulletin: Bulleti
     return if home.lists(message.to) { :placeholder } else { :unlisted }
   }
 
-  if is_on_file and receipt(message.reports) is not none { :shared } else { none }
+  if is_on_file and receipt(message.results) is not none { :shared } else { none }
 }
 
 // Both brought the same version to the same address, and the first came no earlier.
 spec fn stands_for(later: Message, message: Message) -> Bool {
   later.version == message.version
     and address_key(later.to) == address_key(message.to)
-    and receipt(later.reports) is some(last)
-    and receipt(message.reports) is some(heard)
+    and receipt(later.results) is some(last)
+    and receipt(message.results) is some(heard)
     and heard.at <= last.at
 }
 
@@ -66,7 +66,7 @@ fn destination_of(message: Message) -> Destination? {
 
 spec fn has_last_arrivals(ids: Set<Text>, messages: [Message]) -> Bool {
   every message in messages {
-    if address_key(message.to) is not none and receipt(message.reports) is not none {
+    if address_key(message.to) is not none and receipt(message.results) is not none {
       any later in messages { ids.has(later.id) and stands_for(later, message) }
     }
   }
@@ -82,16 +82,16 @@ fn last_arrivals(messages: [Message]) -> Set<Text> {
     invariant every destination, last in latest {
       0 <= last.position < messages.size
         and destination_of(messages[last.position]) == destination
-        and receipt(messages[last.position].reports)?.at == last.at
+        and receipt(messages[last.position].results)?.at == last.at
     }
 
     invariant every done in messages[..at] {
-      if destination_of(done) is some(destination) and receipt(done.reports) is some(heard) {
+      if destination_of(done) is some(destination) and receipt(done.results) is some(heard) {
         latest.get(destination) is some(last) and heard.at <= last.at
       }
     }
 
-    heard = receipt(message.reports) else continue
+    heard = receipt(message.results) else continue
     destination = destination_of(message) else continue
     if latest.get(destination) is some(last) and last.at >= heard.at { continue }
     latest[destination] = Arrival { at: heard.at, position: at }
@@ -231,7 +231,7 @@ fn add_attempts(
   }
 
   // Someone else's message matters to a home only if it was the last to arrive at a real address.
-  if is_placeholder or not last.has(message.id) or receipt(message.reports) is none { return }
+  if is_placeholder or not last.has(message.id) or receipt(message.results) is none { return }
   listers = roster.homes_at(message.to)
   spec before = by_home
   for at, household in listers {

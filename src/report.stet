@@ -169,9 +169,9 @@ fn timeline(history: History, current: Edition) -> Text {
       message = step.attempt.message
       sent = event_row(message.sent_at, step.attempt, send_text(step), history.home, current)
       events.push((message.sent_at, sent))
-      for report in message.reports {
-        what = report.outcome.label
-        events.push((report.at, event_row(report.at, step.attempt, what, history.home, current)))
+      for logged in message.results {
+        what = logged.outcome.label
+        events.push((logged.at, event_row(logged.at, step.attempt, what, history.home, current)))
       }
     }
   }

@@ -56,7 +56,7 @@ spec fn is_after_old_news(
   (every other in messages {
     if may_have_gone_to(other, home, roster)
         and other.version != current
-        and receipt(other.reports) is some(stale) {
+        and receipt(other.results) is some(stale) {
       stale.at < at
     }
   })
@@ -79,7 +79,7 @@ spec fn got_current_last(
   (any message in messages {
     can_clear(message, home, roster, bulletin)
       and message.version == current
-      and receipt(message.reports) is some(heard)
+      and receipt(message.results) is some(heard)
       and is_after_old_news(heard.at, household, home, messages, contacts, roster, current)
   })
     or (any contact in contacts {
@@ -135,8 +135,8 @@ pub proof fn grouping_changes_no_call(
   who_is_called(bulletin, messages, contacts, roster, household)
 }
 
-// Rules 1, 2 and 4. A home is called if none of its own guardians' messages was ever reported to
-// arrive and the office never got through, whatever anyone else received, at a child's other home
+// Rules 1, 2 and 4. A home is called if none of its own guardians' messages was ever logged as
+// arriving and the office never got through, whatever anyone else received, at a child's other home
 // or on a shared phone.
 pub proof fn no_home_is_forgotten(
   bulletin: Bulletin,
@@ -149,8 +149,8 @@ pub proof fn no_home_is_forgotten(
     and concerns(bulletin, household, home, messages, contacts)
     and every message in messages {
       if home.guardians.has(message.guardian) {
-        every report in message.reports {
-          report.outcome is :sent | :bounced | :voicemail_full | :no_answer | :busy
+        every logged in message.results {
+          logged.outcome is :sent | :bounced | :voicemail_full | :no_answer | :busy
         }
       }
     }
@@ -175,7 +175,7 @@ spec fn heard_nothing_after(
   contacts: [Contact],
 ) -> Bool {
   (every message in messages {
-    if home.guardians.has(message.guardian) and receipt(message.reports) is some(heard) {
+    if home.guardians.has(message.guardian) and receipt(message.results) is some(heard) {
       heard.at <= at
     }
   })
@@ -200,7 +200,7 @@ pub proof fn no_home_is_left_with_old_news(
   require roster.homes.get(household) is some(home)
     and concerns(bulletin, household, home, messages, contacts)
     and (home.guardians.has(superseded.guardian) or roster.is_on_file(superseded.to, home))
-    and receipt(superseded.reports) is some(last)
+    and receipt(superseded.results) is some(last)
     and heard_nothing_after(last.at, household, home, messages, contacts)
 
   claim entries(call_list(histories(bulletin, messages, contacts, roster)), household) == 1
@@ -380,7 +380,7 @@ proof fn reached_if_current_last(
   // Whatever may have reached the home has a receipt there, or a later one that stands for it.
   home = history.home
   prove every message in messages {
-    if may_have_gone_to(message, home, roster) and receipt(message.reports) is some(heard) {
+    if may_have_gone_to(message, home, roster) and receipt(message.results) is some(heard) {
       any attempt in attempts {
         attempt.receipt() is some(found)
           and is_receipt_of(found, attempts, office)

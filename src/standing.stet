@@ -15,17 +15,17 @@ pub type Means = logged(Channel, Outcome) | office(Response)
 pub type Standing = missed | outdated(Receipt) | reached(Receipt)
 
 pub fn Attempt.receipt(self) -> Receipt? {
-  claim result?.at == receipt(@message.reports)?.at
+  claim result?.at == receipt(@message.results)?.at
   claim if result is some(found) {
     found.version == @message.version and found.is_sure == (@route is :direct)
   }
 
-  report = try receipt(@message.reports)
+  logged = try receipt(@message.results)
   Receipt {
-    at: report.at,
+    at: logged.at,
     version: @message.version,
     is_sure: @route is :direct,
-    means: :logged(@message.channel, report.outcome),
+    means: :logged(@message.channel, logged.outcome),
   }
 }
 

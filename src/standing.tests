@@ -1,4 +1,4 @@
-import ./message { Report }
+import ./message { Result }
 
 fn attempt(version: Version, outcome: Outcome, minute: Int, route: Route = :direct) -> Attempt {
   message = Message {
@@ -8,7 +8,7 @@ fn attempt(version: Version, outcome: Outcome, minute: Int, route: Route = :dire
     guardian: "G1",
     channel: :text,
     to: "555-0101",
-    reports: [Report { at: Moment.epoch() + 1m * minute, outcome }],
+    results: [Result { at: Moment.epoch() + 1m * minute, outcome }],
   }
 
   Attempt { message, route }
