@@ -1,9 +1,10 @@
 // Joins the log of sends to the log of results.
 
 import csv
+import ./addresses { address_warning }
 import ./bulletins { Bulletin }
 import ./message { Channel, Message, Outcome, Result, Version }
-import ./roster { Roster, address_warning }
+import ./roster { Roster }
 import ./sheet { Filled, Place, Problem }
 
 // A warning is about a row that makes sense alone but doesn't match the other files, as when a

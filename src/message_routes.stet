@@ -1,8 +1,9 @@
 // Works out which homes each message bears on, and by which route.
 
+import ./addresses { address_key }
 import ./bulletins { Bulletin }
 import ./message { Message, Version, receipt }
-import ./roster { Home, Roster, address_key }
+import ./roster { Home, Roster }
 import ./routes { Route, is_filed, route_by_address }
 import ./standing { Attempt }
 

@@ -2,10 +2,11 @@
 
 import csv
 import time
+import ./addresses { address_warning }
 import ./bulletins { Bulletin }
 import ./contact { Contact, Response }
 import ./message { Version }
-import ./roster { Roster, address_warning }
+import ./roster { Roster }
 import ./sheet { Filled, Place, Problem }
 
 // The contacts are in the file's order.

@@ -2,6 +2,7 @@
 
 import csv
 import unicode
+import ./addresses { address_key, address_warning, has_key }
 import ./sheet { Filled, Problem }
 
 // The school's key is kept, since every bulletin looks up every child's.
@@ -10,10 +11,6 @@ pub type Child { pub readonly name: Text, pub readonly school: Text, pub readonl
 
 pub data Guardian { name: Text, phones: List<Text> = [], emails: List<Text> = [] }
 pub data Home { children: List<Child> = [], guardians: Map<Text, Guardian> = Map() }
-
-pub spec fn has_key(addresses: [Text], key: Text) -> Bool {
-  any address in addresses { address_key(address) == key }
-}
 
 pub spec fn Guardian.lists_key(self, key: Text) -> Bool {
   opaque
@@ -134,7 +131,7 @@ fn Roster.add_guardian(edit self, row: GuardianRow, place: sheet.Place) {
     }
   }
 
-  // The row's addresses go on file in its own home, and nothing else does anywhere.
+  // The row's own home now lists its addresses, and no home lists anything else that's new.
   claim if succeeds {
     every key: Text {
       every household: Text {
@@ -259,58 +256,3 @@ pub fn Roster.has_school(self, school: Str) -> Bool { @schools.has(school_key(sc
 
 // Names match in any case, and however their words are spaced.
 pub fn school_key(school: Str) -> Text { unicode.name_key(unicode.words(school).join(" ")) }
-
-// The roster and each provider spell an address in their own way, as with (312) 555-0101 and
-// +13125550101. Returns none for what isn't an address at all, such as "n/a".
-pub fn address_key(address: Str) -> Text? {
-  spec all_digits = address.bytes.filter(byte => byte is '0'..='9')
-  spec has_country_code = all_digits.size == 11 and all_digits[0] == '1'
-  claim (result is none) == (not address.has('@') and all_digits.is_empty())
-  claim if address.has('@') { result == unicode.name_key(address) }
-  claim if not address.has('@') and result is some(key) {
-    key.bytes == if has_country_code { all_digits[1..] } else { all_digits }
-  }
-
-  if address.has('@') { return unicode.name_key(address) }
-
-  var digits = ""
-  for byte in address.bytes {
-    if byte is '0'..='9' { digits.push(byte) }
-  }
-
-  if digits.is_empty() { return none }
-  if digits.size == 11 and digits.starts_with("1") { digits[1..] } else { digits }
-}
-
-// An address that's written with something else, or without its area code, has a key that matches
-// nothing. So an old version could arrive there without leaving the home outdated.
-pub fn address_warning(address: Str, place: sheet.Place) -> Problem? {
-  flaw = try address_flaw(address)
-  place.problem("{address} {flaw}, so messages may not be matched to it")
-}
-
-fn address_flaw(address: Str) -> Text? {
-  key = try address_key(address)
-  is_email = key.has('@')
-  is_one = if is_email { is_one_email(key) } else { is_one_phone(address, key) }
-  if not is_one { return "isn't just one phone number or email address" }
-  if not is_email and key.size < 10 and not address.has('+') { return "has too few digits" }
-  none
-}
-
-const around_emails = ascii_set(" \t\r\n<>()[],:;/#\"")
-
-fn is_one_email(key: Str) -> Bool { key.count("@") == 1 and key.find_in(around_emails) is none }
-
-// A North American number has ten digits after its 1, and no number has more than fifteen.
-fn is_one_phone(address: Str, key: Str) -> Bool {
-  is_from_abroad = (address.has('+') or key.starts_with("0")) and not key.starts_with("1")
-  key.size <= (if is_from_abroad { 15 } else { 10 }) and not has_extension(address)
-}
-
-// A digit follows a word, a comma or a # that came after the first digit.
-fn has_extension(phone: Str) -> Bool {
-  first = phone.bytes.find_where(byte => byte.is_digit()) else return false
-  mark = phone.bytes[first..].find_where(byte => byte.is_letter() or byte is ',' | '#')
-  mark is some(at) and phone.bytes[first + at..].any(byte => byte.is_digit())
-}
