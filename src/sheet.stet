@@ -72,13 +72,13 @@ pub fn with_row<T: csv.Csv>(file: Str, text: Str, cells: [Text]) -> Text {
 type Rows {
   file: Str,
   reader: csv.Reader,
-  names: List<Text>,   // the columns that are wanted
-  columns: List<Int>,  // where each of those is
+  wanted_header: Text,  // the wanted columns' names, as a line of CSV
+  columns: List<Int>,   // where each of those is
   width: Int,
 }
 
 // The header is checked before any row, so that a failed export can't pass for a file with no rows.
-fn Rows.new(file: Str, text: Str, take names: List<Text>) -> Rows {
+fn Rows.new(file: Str, text: Str, names: [Text]) -> Rows {
   var reader = csv.reader(text, ',')
   header: List<Text> = if next_filled_row(edit reader) { copy reader.row } else { [] }
   place = Place { file, line: reader.line }
@@ -88,7 +88,9 @@ fn Rows.new(file: Str, text: Str, take names: List<Text>) -> Rows {
     :repeated => fail place.problem("{csv.ErrorKind.duplicate_column.message()}")
   })
 
-  Rows { file, reader, names, columns, width: header.size }
+  var wanted_header = ""
+  csv.add_exact_row(edit wanted_header, names, ',')
+  Rows { file, reader, wanted_header, columns, width: header.size }
 }
 
 fn Rows.next(edit self) -> Bool { next_filled_row(edit @reader) }
@@ -100,7 +102,8 @@ fn Rows.pass_to<T: csv.Csv + Owned>(self, handle: fn(T, Place) fails Problem) {
     fail place.problem("{csv.ErrorKind.wrong_cell_count.message()}")
   }
 
-  handle(decode<T>(@names, @columns.map(at => copy unicode.trim(@reader.row[at])), place), place)
+  cells = @columns.map(at => copy unicode.trim(@reader.row[at]))
+  handle(decode<T>(@wanted_header, cells, place), place)
 }
 
 fn next_filled_row(edit reader: csv.Reader) -> Bool {
@@ -148,9 +151,8 @@ fn first_row(text: Str) -> List<Text>? {
 }
 
 // The library decodes only a row that it has just read, so this gives it a sheet of one row.
-fn decode<T: csv.Csv + Owned>(names: [Text], cells: [Text], place: Place) -> T {
-  var text = ""
-  csv.add_exact_row(edit text, names, ',')
+fn decode<T: csv.Csv + Owned>(header: Str, cells: [Text], place: Place) -> T {
+  var text = copy header
   csv.add_exact_row(edit text, cells, ',')
   var reader = csv.named_reader(text, ',')
   _ = reader.next()
