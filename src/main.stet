@@ -193,6 +193,9 @@ fn typed_contact(
 
 // Adds the contact to office.csv, and returns what the file then holds.
 fn record(path: Path, typed: Contact, now: Moment, exports: Exports) -> Office {
+  // Rule 12. A new file is begun only if nothing at all has that name.
+  claim before with_contact(had, _, _, _, _) { had is not none or last io.exists returned false }
+
   saved = save_contact(path, typed, now, exports)
   var office = read_office(saved.text, exports.roster, exports.bulletins)
   if saved.sync_failure is some(cause) {
@@ -211,9 +214,6 @@ data Saved { text: Text, sync_failure: io.Error? = none }
 // Other runs wait their turn, and the file is replaced whole, so neither a report nor a crash can
 // see part of a row.
 fn save_contact(path: Path, typed: Contact, now: Moment, exports: Exports) -> Saved {
-  // Rule 12. A new file is begun only if nothing at all has that name.
-  claim before with_contact(had, _, _, _, _) { had is not none or last io.exists returned false }
-
   // This stops at a broken link before the update can make its lock file where that leads.
   _ = read_if_there(path)
 
