@@ -104,6 +104,18 @@ Each of these can keep a home off the call list, with no warning:
 - A misspelled school in students.csv. Case and spacing don't matter, but a zero-width character
   isn't white space, so it's a misspelling there, and passes for an id in a cell of its own.
 
+## Other limits
+- Thousands of bulletins in one folder are slow, since each one looks at every home. `--bulletin`
+  helps.
+- Two families with one household id, such as `NULL`, are one home, so reaching either clears both.
+- office.csv must have just that name, so an Office.csv is ignored on a disk that tells case apart.
+  `record` breaks a hard link to it, so share it by a symbolic link.
+- Bulletin ids that differ in case are two bulletins.
+- Two stray quotes can make several rows read as one, with no warning.
+- If an option is repeated, the last one counts.
+- An email is accepted as a call's phone.
+- A tab or a direction mark in a bulletin's text, or a line break in a note, is printed as U+FFFD.
+
 ## What's proved
 The proofs begin once the files have been split into rows and cells, and end before anything is
 printed or saved. They take the files at their word, so a mistyped school, time or phone number can
