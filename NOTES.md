@@ -49,8 +49,8 @@ These are the ones that neither SPEC.md nor README.md gives.
 
 ### What's shown
 - The call list has missed homes first, and then outdated ones, each in the order of students.csv.
-  Each bulletin has its own list, whose opening lines count the whole district, even with
-  `--by-school`.
+  With `--by-school`, that's the order within each group, and a bulletin's opening lines still count
+  the whole district.
 - A group's heading spells its school as students.csv first does, even if that row's home isn't
   called. A school that the bulletin doesn't name has a group like any other, and so does one that's
   really called `No school on file`.

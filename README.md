@@ -1,19 +1,33 @@
 # Did the Family Hear
 
-`heard` joins a school district's logs of texts, emails and calls into one history for each
-household, and prints a call list of the homes that missed a bulletin or last received a superseded
-version of it. The office records its own calls with it too, and so works through the list.
+`heard` tells a school office which families still need a phone call. When a district announces
+something, such as an early closing, and then corrects it, some homes hear nothing and others are left
+with the old version. `heard` reads the district's logs of texts, emails and calls, and prints a call
+list of those homes. Staff record their own calls with it too, and so work through the list.
 
-    stet build -o tmp/heard
+## Try it
+From the top of this project, build the program and copy the example, since recording a call writes
+to the folder. Then print the call list.
 
-    tmp/heard calls example                          # who still needs a call
-    tmp/heard calls example --bulletin early-close   # for just one bulletin
-    tmp/heard calls example --by-school              # in a group for each school's office
-    tmp/heard history example                        # every home's sends, fallbacks and results
-    tmp/heard history example --household H4         # for just one home
+    $ stet build -o tmp/heard
+    $ cp -r example tmp/day
+    $ tmp/heard calls tmp/day
+    early-close: version 2, issued 2027-01-07 10:00:00 (times are UTC-06:00)
+    > School closes at 12:30 today, not 1:30.
+    5 homes: 2 reached, 1 outdated, 2 missed
 
-In example/, an early closing is announced and then corrected. One home got the correction by text
-at 10:01, but the first email was held up until 10:12, so it's on the call list:
+    H2: MISSED
+      Child     Mia Ortiz (Elm Elementary)
+      Guardian  Ben Ortiz: 312-555-0102, 312-555-0101, ben@example.org
+      Tried     v1 to someone else: text delivered at +13125550101 (shared)
+      Tried     v1 to Ben Ortiz: text bounced
+      Tried     v2 to someone else: text confirmed at +13125550101 (shared)
+      Tried     v2 to Ben Ortiz: text bounced -> email got no result -> call voicemail full
+
+    H5: MISSED
+      Child     Tess Novak (Oak Middle)
+      Guardian  none on file
+      Tried     nothing was sent
 
     H3: OUTDATED, last received version 1 at 2027-01-07 10:12:00 (email delivered)
       Child     Zoe Chen (Oak Middle)
@@ -22,54 +36,36 @@ at 10:01, but the first email was held up until 10:12, so it's on the call list:
       Tried     v1 to Kim Chen: email delivered
       Tried     v2 to Wei Chen: text delivered
 
-An arrow marks a fallback, as in `text bounced -> email got no result -> call voicemail full`.
+H2 and H5 received nothing of their own. An arrow marks a fallback from one message to the next. H3
+got the correction at 10:01, but the first email was held up until 10:12, so the wrong time is the
+last that it heard. Pat phones H3, speaks to a parent and records the call, which prints that home's
+history.
 
-An address is *on file* for a home if a guardian there lists it, and fewer than five homes do. One
-that five or more list, such as `noemail@district.org`, is a *placeholder*. A message there never
-clears a home, and is marked `(shared by too many homes)` if the addressee's home lists it.
+    $ tmp/heard record tmp/day H3 told --bulletin early-close --version 2 --by Pat \
+        --phone 312-555-0103 --time 2027-01-07T10:30:00-06:00
+    early-close: version 2, issued 2027-01-07 10:00:00 (times are UTC-06:00)
+    > School closes at 12:30 today, not 1:30.
+    5 homes: 3 reached, 0 outdated, 2 missed
 
-Nor is a home ever cleared by a message that was sent before its version was issued, as when the logs
-still hold an earlier bulletin with the same id. That's marked `(sent too early)`, unless it has
-another mark. A superseded one can still leave the home outdated.
+    H3: reached with version 2 at 2027-01-07 10:30:00 (office told)
+      Child     Zoe Chen (Oak Middle)
+      Guardian  Kim Chen: 312-555-0103, kim@example.org
+      Guardian  Wei Chen: 312-555-0103
+      2027-01-07 09:01:00  v1  s3      Kim Chen  email kim@example.org  sent
+      2027-01-07 10:01:00  v2  s7      Wei Chen  text +13125550103      sent
+      2027-01-07 10:01:05  v2  s7      Wei Chen  text +13125550103      delivered
+      2027-01-07 10:12:00  v1  s3      Kim Chen  email kim@example.org  delivered
+      2027-01-07 10:30:00  v2  office  by Pat    call 312-555-0103      told
 
-## A list for each school
-`calls --by-school` prints the same entries in groups, so that the list can be cut up and handed to
-each school's office. Each group has a heading:
+Now H3 has left the list.
 
-    == Oak Middle: 2 homes to call ==
-
-Schools come in the order of students.csv, and homes with no child come last, under
-`No school on file`. A misspelled school gets a group of its own.
-
-A home whose children attend different schools is listed just once, with all of them, so that two
-offices don't phone it. It goes under the school of its first child in students.csv who attends one
-of the bulletin's schools, or of its first child if none does.
-
-## Recording the office's calls
-    heard record FOLDER HOUSEHOLD RESULT --bulletin ID --version N --by NAME [--phone P] [--note TEXT] [--time T]
-
-This adds one contact to the folder's office.csv, creating it if need be, and then shows that home's
-history. The time is now unless it's given. The version has no default, since a correction can come
-out mid-call. Only `told` may leave out the phone, which means in person.
-
-| Result | What it counts for |
-|-|-|
-| `told` | Staff spoke to an adult of the home, so it received that version, whatever the phone. No other home is affected. |
-| `voicemail` | The same as a call's voicemail. It can clear the home only at a phone on file. A superseded version can outdate it, and other homes that have the phone on file. |
-| `no_answer`, `busy`, `voicemail_full` | Nothing was received. |
-
-A home that's still on the call list shows its contacts, for the next caller:
-
-      Office    2027-01-07 10:20:00 v2 by Pat: call 312-555-0102, no answer; try after 11
-
-Several staff can record at once on one machine. To mend a mistake, edit office.csv by hand, while
-nobody is recording: an editor saves what it opened, without any contacts that were added since.
+    $ tmp/heard calls tmp/day | grep '^H'
+    H2: MISSED
+    H5: MISSED
 
 ## The files
-The folder holds five CSV files in UTF-8, each with a header, and may hold office.csv too. Rows and
-columns may come in any order, and other columns are ignored, as is any white space around a cell. A
-time needs its offset, as in `2027-01-07T09:30:00-06:00`. If you join two exports, keep just one
-header, since a repeated one is refused.
+The folder holds five CSV files in UTF-8, each with a header. It may also hold office.csv, which
+`record` writes. The layout is the program's own, so a vendor's export has to be mapped onto it.
 
 | File | Columns | One row for each |
 |-|-|-|
@@ -80,10 +76,41 @@ header, since a repeated one is refused.
 | results.csv | send, time, result | thing that became of a message |
 | office.csv | time, bulletin, version, household, result, phone, by, note | contact by the office |
 
-| Channel | Results that count as received | Results that don't |
-|-|-|-|
-| text, email | `delivered` (unless it then bounces), `confirmed` | `sent`, `bounced` |
-| call | `answered` or `voicemail` (unless the mailbox is then full), `confirmed` | `sent`, `bounced`, `voicemail_full`, `no_answer`, `busy` |
+Rows and columns may come in any order. Other columns are ignored, and so is any white space around a
+cell. A time needs its offset, as in `2027-01-07T09:30:00-06:00`. If you join two exports, keep just
+one header, since a repeated one is refused.
+
+## The commands
+Each of the three commands takes such a folder.
+
+    heard calls FOLDER [--bulletin ID] [--by-school]
+    heard history FOLDER [--bulletin ID] [--household ID]
+    heard record FOLDER HOUSEHOLD RESULT --bulletin ID --version N --by NAME [--phone P] [--note TEXT] [--time T]
+
+**`calls`** prints a call list for each bulletin, or just for the one that you name. With
+`--by-school`, each school that has homes to call gets a group, under a heading such as
+`== Oak Middle: 2 homes to call ==`, so that the list can be cut up and handed to each office. Schools
+come in the order of students.csv, and homes with no child come last, under `No school on file`. A
+misspelled school gets a group of its own. A home whose children attend different schools is listed
+just once, with all of them. It goes under the school of its first child in students.csv who attends
+one of the bulletin's schools, or of its first child if none does.
+
+**`history`** prints the sends, fallbacks, results and contacts of every home, or just of the one that
+you name.
+
+**`record`** adds one contact to office.csv, creating the file if need be. RESULT is `told`,
+`voicemail`, `no_answer`, `busy` or `voicemail_full`. The time is now unless you give it. The version
+has no default, since a correction can come out mid-call. Only `told` may leave out the phone, which
+means in person. A home that stays on the call list shows its contacts and their notes, for the next
+caller.
+
+Several staff can record at once on one machine. To mend a mistake, edit office.csv by hand while
+nobody is recording, since an editor saves what it opened, without any contacts that were added since.
+
+The program only reads the folder that it's given, and only changes office.csv there, which is
+enforced as it runs. But if office.csv is a symbolic link, the file that it leads to is read and
+changed, even outside the folder. If it leads nowhere, as when a shared drive isn't mounted, all three
+commands exit with 2, print no report and create nothing.
 
 | Exit code | Meaning |
 |-|-|
@@ -92,6 +119,43 @@ header, since a repeated one is refused.
 | 2 | The command line was wrong, a file couldn't be read, or the output couldn't be written. For `record`, also an unknown home, bulletin, version or result, a missing or blank value, a time that's unreadable, in the future or before that version was issued, or a failed write. Nothing is recorded, unless the message says otherwise, as it does if only the output was lost. |
 | 3 | The report was printed, with warnings. Each gives the file and line of a row that doesn't match the other files, an unclear phone or email, a phone with too few digits, a version's first send that's dated before it was issued, a result dated before its send or more than 7 days after it, the end of a log that may be cut short, or a contact that was recorded but may not survive a power cut. |
 | 141 | The report's reader stopped early, as `head` does. Any warnings are still printed. |
+
+## Who is called
+A bulletin *concerns* a home if a child there attends one of its schools, a guardian there was sent
+it, or the office contacted the home about it. No other home is called. Such a home is called unless
+it surely received the current version later than it may have received any other, so a tie goes to the
+old version. It's MISSED if it surely received nothing, and OUTDATED otherwise.
+
+A message is *received* only if its results show that. It's dated by its latest delivery that wasn't
+taken back, or else by its first confirmation.
+
+| Channel | Results that count as received | Results that don't |
+|-|-|-|
+| text, email | `delivered` (unless it then bounces), `confirmed` | `sent`, `bounced` |
+| call | `answered` or `voicemail` (unless the mailbox is then full), `confirmed` | `sent`, `bounced`, `voicemail_full`, `no_answer`, `busy` |
+
+An address is *on file* for a home if a guardian there lists it, and fewer than five homes do. One
+that five or more list, such as `noemail@district.org`, is a *placeholder*. Phone numbers match by
+their digits, without the 1 that begins an 11-digit number.
+
+A home *surely* received a message that arrived for one of its guardians at an address on file, unless
+it was sent before its version was issued. It only *may* have received these others, which can leave
+it outdated but never clear it. Each is shown with the first mark that fits.
+
+| Mark | The message went to |
+|-|-|
+| `(shared)` | someone outside the home, at an address that this home has on file too |
+| `(not on file)` | one of its guardians, at an address that the home doesn't list |
+| `(shared by too many homes)` | one of its guardians, at a placeholder. No other home is shown it |
+| `(sent too early)` | one of its guardians, before its version was issued, as when the logs still hold an earlier bulletin with the same id |
+
+The office's contacts are weighed together with the messages, by time.
+
+| Result | What it counts for |
+|-|-|
+| `told` | Staff spoke to an adult of the home, so it surely received that version, whatever the phone, and even with no guardian on file. No other home is affected. |
+| `voicemail` | It counts like a call's voicemail, so it can clear the home only at a phone on file. A superseded version can outdate that home, and others that have the phone on file. |
+| `no_answer`, `busy`, `voicemail_full` | Nothing was received. |
 
 ## What can go unnoticed
 Each of these can keep a home off the call list, with no warning:
@@ -105,6 +169,8 @@ Each of these can keep a home off the call list, with no warning:
   isn't white space, so it's a misspelling there, and passes for an id in a cell of its own.
 
 ## Other limits
+- A day with 200,000 homes, 600,000 sends and 200,000 contacts takes about 5 seconds and 1.2 GB of
+  memory, for any of the three commands.
 - Thousands of bulletins in one folder are slow, since each one looks at every home. `--bulletin`
   helps.
 - Two families with one household id, such as `NULL`, are one home, so reaching either clears both.
@@ -117,109 +183,52 @@ Each of these can keep a home off the call list, with no warning:
 - A tab or a direction mark in a bulletin's text, or a line break in a note, is printed as U+FFFD.
 
 ## What's proved
-The proofs begin once the files have been split into rows and cells, and end before anything is
-printed or saved. They take the files at their word, so a mistyped school, time or phone number can
-still keep a home off the list.
+The compiler proves the following for every input. The proofs begin once the files have been split
+into rows and cells, and end before anything is printed or saved. They take the files at their word,
+so a mistyped school, time or phone number can still keep a home off the list.
 
-**Who is called.** src/rules.stet states the rules of the call list.
-
-- A message counts as received exactly when its results show it, by the table above. Being sent is
-  never enough, and nor is a call that ended at a full mailbox and wasn't confirmed. It's dated by
-  its latest delivery that wasn't taken back, or else by its first confirmation.
-- A bulletin *concerns* a home exactly when a child there attends one of its schools, a guardian
-  there was sent it, or the office contacted the home about it. No other home is called.
-- Such a home has exactly one entry, unless it surely received the current version later than it may
-  have received any other. Then it has none.
-  - It *surely* received what the office told it, and a message or an office voicemail that was meant
-    for it and arrived at an address on file, unless that message was sent too early.
-  - It *may* also have received any other of its own, and anyone else's at an address on file.
-- So it's called if its guardians received nothing and the office never got through, whatever a
-  child's other home received. It's also called if it may have received an old version last.
-- It's MISSED exactly when it surely received nothing. Otherwise, the version and time on its first
-  line are those of the latest arrival that counts for or against it.
-- No message that was sent before its version was issued takes a home off the call list.
-- A contact can take only its own home off the call list, and only with the current version. It can
-  put another home on the list only if it's a superseded version's voicemail.
-- An address is a placeholder exactly when five or more different homes list it. No message or office
-  voicemail there takes a home off the call list, or puts on it any home but the addressee's.
-- A guardian has one home. Phone numbers match by their digits, without the 1 that begins an 11-digit
-  number.
-
-**Groups.**
-
-- Grouping by school never changes who is called: a home on the list has one entry in just one group,
-  and no other home has any. No group is empty, no school has two, and each keeps the list's order.
-- A home is grouped under the school of its first child who attends one of the bulletin's schools, or
-  of its first child if none does. Only a home with no child is grouped under no school.
-
-**Histories.**
-
-- Each home that a bulletin concerns has one history, with its own children and guardians.
-- It has every message to those guardians, and the last arrival of each version at each address that
-  the home has on file. It has someone else's message only if that arrived at such an address.
-- It has every contact with its home. Of other homes' contacts, it has just the voicemails that left a
-  superseded version at a phone that it has on file.
-- Each message and contact is rightly marked as the home's own, not on file, shared, shared by too
-  many homes, or sent too early.
-
-**Rows,** if their cells can be read.
-
-- A student's row adds that child to that home alone. A guardian's row adds just its own addresses, to
-  that home alone, and is refused only if the guardian already has another home.
-- A bulletin's row, unless it's refused, adds just the schools that it names, and leaves the highest
-  version current, with that version's own text. Each version keeps its own time.
-- A send, unless it's refused, is kept as it was written, under its own bulletin, with all of its own
-  results and no others.
-- These get a warning: a result for an unknown send, a send to an unknown guardian, the first send of
-  an unknown bulletin, and each version's first send that's dated before it was issued.
-- A result that's kept gets a warning about its date exactly when that's before its send, or more
-  than 168 hours after it.
-- A contact is refused exactly when its `by` is blank, it needs a phone and has none, or it gives a
-  version that its bulletin lacks. It's left out with a warning if its home or bulletin is unknown, or
-  it's dated before its version was issued. Any other is kept.
-- No send, result or contact displaces another.
-
-**Commands.**
-
-- The new text that `record` makes for office.csv begins with all of the old, byte for byte. `record`
-  accepts no contact that would be refused or left out, or that's in the future. Reading and saving
-  the file, and turning the command line into a contact, are only tested.
-- A report goes without office.csv, and `record` begins a new one, only if the system has said that
-  nothing has that name, not even a link.
-- `calls` and `history` write no file, and don't consult the clock.
-- Nothing is grouped without `--by-school`.
+- **Who is called.** A home has one entry on the call list if "Who is called" above says so, and
+  otherwise none. The entry is rightly MISSED or OUTDATED, and an outdated one has the version and
+  time of the latest arrival that counts for or against the home.
+- **What must never happen.** A home that a bulletin concerns is never left off the list if it
+  received nothing or heard an old version last, whatever a child's other home received. No message
+  that went to a placeholder or was sent too early takes a home off the list. A contact takes off only
+  its own home, and only with the current version. src/rules.stet states these rules.
+- **Groups.** Grouping never changes who is called, and each home goes under the school that's
+  described above. Nothing is grouped without `--by-school`.
+- **Histories.** Each home that a bulletin concerns has one history, with its own children and
+  guardians, and all of its own messages and contacts. It has someone else's only if they arrived at
+  an address that it has on file. Each has the right mark.
+- **Rows that aren't refused.** A child, and a guardian's addresses, join their own home alone, and a
+  guardian has one home. A bulletin covers just the schools that its rows name, and its highest
+  version is current. A send is kept with just its own results, and no send, result or contact
+  displaces another.
+- **Warnings.** A result for an unknown send, a send to an unknown guardian, the first send of an
+  unknown bulletin, each version's first early send, a result that's dated before its send or over 7
+  days after it, and a contact that's left out each get a warning.
+- **office.csv.** The new text that `record` makes begins with all of the old, byte for byte, and
+  `record` accepts no contact that would be refused or left out, or that's in the future. The file is
+  taken for missing only if the system has said that nothing has that name. `calls` and `history`
+  write no file, and don't consult the clock.
 
 ## What's only tested
-- Splitting the files into rows, cells and lists, refusing a repeated header, handing each row on, and
-  reading times.
-- Which rows of bulletins.csv, sends.csv and results.csv are refused, and the warnings for an unclear
-  phone or email, a phone with too few digits and a log that may be cut short.
-- That `record` accepts a good contact, and that its row reads back as that contact and changes how no
-  other row is read, whatever its note holds.
-- That staff who record at once lose nothing, and that a kill, a power cut or a failing disk leaves a
-  contact recorded whole or not at all.
-- That an office.csv that leads to nothing readable is named in the message, and nothing is created.
-- That white space around a cell is ignored, that emails match in any case, and that school names do
-  in any case and spacing. The proofs take Unicode's folding and white space as they come.
-- That a command works out each bulletin from that bulletin's messages and contacts, and shows just
-  the bulletins and homes that were asked for.
-- The order of entries and events, that a history shows a message only once and leaves out other
-  people's earlier arrivals, and linking fallbacks.
-- The order of the groups, how their schools are spelled, and that a home's children keep the order
-  of students.csv.
-- That a repeated contact is shown once, and that another home's note isn't shown.
-- That every entry, group and warning is printed, all of their wording, and the exit codes.
+The tests check these jobs, which no proof covers:
+- Splitting the files into rows and cells, handing each row on, reading times and the command line,
+  and keeping a home's children in the order of students.csv.
+- Ignoring white space, and matching emails and school names in any case. The proofs take Unicode's
+  folding and white space as they come.
+- Refusing a repeated header or a bad row of bulletins.csv, sends.csv or results.csv, and warning of a
+  doubtful address or a log that may be cut short.
+- Giving each bulletin its own messages and contacts, and showing just the bulletins and homes that
+  were asked for.
+- Linking fallbacks, and all that's printed: that every entry, group and warning appears just once,
+  their order and wording, that another home's note is left out, and the exit codes.
+- Reading and saving office.csv. The tests check that `record` accepts a good contact, that its row
+  reads back whatever its note holds, and that staff who record at once lose nothing. They also check
+  that a kill, a power cut or a failing disk leaves a contact recorded whole or not at all.
 
-Both reports, and the call list by school, are run on generated districts, with their own rosters,
-bulletins, versions, phones, emails, placeholders, contacts and time zones, and every line of each is
-compared with an independent model (src/models/every_line.tests). Generated and damaged logs check that
-each row is kept, warned of or refused at its line, and that no cut inside a line goes unnoticed
-(src/logs.tests).
+The reports are compared with two independent models on generated input. One, in
+src/models/who_is_called.tests, predicts just who is called, and the other, in
+src/models/every_line.tests, predicts every line.
 
-The program only reads the folder that it's given, and only changes office.csv there, which is
-enforced as it runs. But if office.csv is a link, the file that it leads to is read and changed, even
-outside the folder. If it leads nowhere, as when a shared drive isn't mounted, all three commands
-exit with 2, print no report and create nothing.
-
-A day with 200,000 homes, 600,000 sends and 200,000 contacts takes about 5 seconds and 1.2 GB of
-memory, for any of the three commands.
+To check all of this, run `stet prove --thorough`, and then `stet test --thorough --scripts`.

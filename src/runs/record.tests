@@ -5,7 +5,27 @@ import time
 import server/scenarios {
   check_concurrent, main_host, CommandResult, read_file, run_command, start_command, write_file,
 }
-import ./days { Day, closing, office_header, on, printed, write_office }
+import ./days { Day, closing, office_header, on, printed, with_example, write_office }
+
+const readme: Str = embed "../../README.md"
+
+test "README.md's example takes H3 off the list, and prints what it shows" with scenarios {
+  with_example(() => {
+    calls = run_command("calls day")
+    recorded = run_command(
+      "record day H3 told --bulletin early-close --version 2 --by Pat --phone 312-555-0103"
+        + " --time 2027-01-07T10:30:00-06:00"
+    )
+
+    for heard in [calls, recorded] {
+      expect heard.exit_code == 0 and heard.stdout.contains("H3")
+      expect readme.replace("\n    ", "\n").contains("\n{heard.stdout}\n")
+    }
+
+    expect run_command("calls day").stdout.lines().filter(line => line.starts_with("H"))
+      == ["H2: MISSED", "H5: MISSED"]
+  })
+}
 
 const small_day = Day {
   students: "H1,Tess,Oak\nH2,Mia,Elm\nH3,Zoe,Oak",
