@@ -75,8 +75,8 @@ pub fn receipt(results: [Result]) -> Result? {
     result is none
   }
 
-  // Nor does a call that ended at a full mailbox, whatever came before, unless it was
-  // confirmed. Only a text or an email can be delivered.
+  // Nor does a call that ended at a full mailbox, whatever came before, unless it was confirmed.
+  // Only a text or an email can be delivered.
   spec ended_full = any full in results {
     full.outcome is :voicemail_full and every other in results { other.at <= full.at }
   }
